@@ -1,0 +1,19 @@
+# Notes
+
+## Open questions
+- **Is cover the same in both directions?** SPEC.md's first line has "sight and cover … always
+  agreeing in both directions", but later it speaks of the cover that the target has. We follow the
+  first line: every wall near the line counts, at whichever end it stands, so two cells have the same
+  cover from each other. Someone who hides at a corner gains nothing over someone in the open.
+- **What lies beyond the map?** SPEC.md doesn't say. We wall the map in, so that no line slips around
+  the end of a wall that reaches the rim. The rim gives cover like any other wall.
+
+## Rules that must always hold
+1. If I can see you, you can see me, and we have the same cover from each other.
+2. Nobody sees into or out of a sealed room, not even through the point where two walls meet.
+3. Only a wall or a closed door across the straight line hides a cell, and only one near that line
+   gives cover. Rounding never decides it.
+4. A line that grazes a wall gets the same answer however the map is turned or mirrored.
+5. A closed door is as good as a wall, and an open door is as good as nothing. Working one door
+   changes nothing else on the map.
+6. The view from a cell has every cell that can be seen from it, and no other.
