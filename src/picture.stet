@@ -1,0 +1,130 @@
+// The map format, which is a picture of the map.
+//
+//    / \ / \ / \
+//   | .   . | . |
+//    \     + \ / \
+//     | . ' .   . |
+//      \ / \ / \ /
+import ./board { Barrier, Board, Extent }
+import ./hex { Cell, Edge, Side }
+
+// Lines and columns count from 1, as they do in an editor.
+pub type BadMap =
+  | unfinished
+  | too_large
+  | short_line(line: Int)
+  | unexpected(line: Int, column: Int, expected: Text)
+
+pub BadMap is Shown {
+  fn text(self) -> Text {
+    match self {
+      :unfinished => "a map needs a row of cells, and a line of edges above and below each row"
+      :too_large => "a map can't have more than {board.max_extent.with_commas()} rows or columns"
+      :short_line(line) => "line {line}: it ends before the map's rim"
+      :unexpected(line, column, expected) => "line {line}, column {column}: expected {expected}"
+    }
+  }
+}
+
+// What one character of the picture stands for.
+type Slot = cell(Cell) | edge(Edge) | gap
+
+// A cell takes four characters across and two lines down. `line` and `at` count from 0.
+fn slot(map: Board, line: Int, at: Int) -> Slot {
+  // A line of edges belongs to the row below it.
+  row = line / 2
+  across = at - 2 * (row % 2)
+  cell = Cell(across.floor_div(4), row)
+  side: Side = match (line % 2, across.floor_mod(4)) {
+    (0, 1) => :nw
+    (0, 3) => :ne
+    (1, 0) => :w
+    (1, 2) if map.has(cell) => return :cell(cell)
+    else => return :gap
+  }
+
+  if map.has(cell) or map.has(cell.neighbor(side)) { :edge(cell.edge(side)) } else { :gap }
+}
+
+fn line_width(map: Board) -> Int { 4 * map.columns + 3 }
+
+table glyph(barrier: Barrier, side: Side) -> Char {
+  :nothing     | _          => ' '
+  :closed_door | _          => '+'
+  :open_door   | _          => '\''
+  :wall        | :e or :w   => '|'
+  :wall        | :nw or :se => '/'
+  :wall        | :ne or :sw => '\\'
+}
+
+// Draws the map, with `mark` choosing what's shown in each cell.
+pub fn draw_marked(map: Board, mark: fn(Cell) -> Char) -> Text {
+  var picture = ""
+  for line in 0..=2 * map.rows {
+    var text = ""
+    for at in 0..line_width(map) {
+      text.push_char(match slot(map, line, at) {
+        :cell(cell) => mark(cell)
+        :edge(edge) => glyph(map.barrier(edge), edge.side)
+        :gap => ' '
+      })
+    }
+
+    picture.add("{text.trim_end()}\n")
+  }
+
+  picture
+}
+
+// Draws the map as `parse` reads it.
+pub fn draw(map: Board) -> Text { draw_marked(map, _ => '.') }
+
+// Reads a picture. Blank lines, and lines that begin with #, are skipped.
+pub fn parse(text: Str) -> Board {
+  var lines = List<(Int, Str)>()
+  for index, line in text.trim_prefix("\u{FEFF}").lines() {
+    if not line.is_blank() and not line.starts_with("#") {
+      lines.push((index + 1, line.trim_end()))
+    }
+  }
+
+  if lines.size < 3 or lines.size % 2 == 0 { fail BadMap.unfinished }
+  columns = Extent.of(max(lines[0].1.size / 4, 1)) else fail BadMap.too_large
+  rows = Extent.of(lines.size / 2) else fail BadMap.too_large
+
+  // This comes before the board is made, so that a small file can't ask for a huge one.
+  for (number, line) in lines {
+    if line.size < 4 * columns { fail BadMap.short_line(number) }
+  }
+
+  var map = Board(columns, rows)
+  for index, (number, line) in lines {
+    for at in 0..max(line.size, line_width(map)) {
+      found = if at < line.size { Char(line[at]) } else { ' ' }
+      if read_slot(edit map, slot(map, index, at), found) is some(expected) {
+        fail BadMap.unexpected(number, at + 1, expected)
+      }
+    }
+  }
+
+  map
+}
+
+// Puts what a character shows on the map. If it doesn't belong there, returns what does.
+fn read_slot(edit map: Board, slot: Slot, found: Char) -> Text? {
+  match slot {
+    :gap => if found != ' ' { return "a space" }
+    :cell(_) => if found != '.' { return ". for a cell" }
+    :edge(edge) if map.is_inner(edge) => {
+      barrier = Barrier.all.first_where(barrier => glyph(barrier, edge.side) == found)
+        else return "{glyph(:wall, edge.side)} for a wall, + or ' for a door, or a space"
+      map.place(edge, barrier) catch _ { panic("an inner edge can hold anything") }
+    }
+    :edge(edge) => {
+      wall = glyph(:wall, edge.side)
+      if found != wall { return "{wall} for the wall around the map" }
+    }
+  }
+
+  none
+}
