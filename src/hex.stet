@@ -54,6 +54,16 @@ pub table step(side: Side) -> Point {
   :ne => Point { x: 1, y: -3 }
 }
 
+// The way from a cell's center to the clockwise end of that side.
+pub table corner(side: Side) -> Point {
+  :e  => Point { x: 1, y: 1 }
+  :se => Point { x: 0, y: 2 }
+  :sw => Point { x: -1, y: 1 }
+  :w  => Point { x: -1, y: -1 }
+  :nw => Point { x: 0, y: -2 }
+  :ne => Point { x: 1, y: -1 }
+}
+
 pub fn Cell.new(column: Int, row: Int) -> Cell { Cell { column, row } }
 
 pub fn Cell.center(self) -> Point { Point { x: 2 * @column + @row.floor_mod(2), y: 3 * @row } }

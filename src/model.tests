@@ -1,0 +1,62 @@
+// A slow model of the rules in README.md. It treats lines and walls as segments and intersects each
+// line with every wall, and shares no geometry with the library.
+import ./board { Board }
+import ./boards { cells_of }
+import ./hex { Cell, Side }
+
+// Everything is drawn so large that a line can really be moved by a hair.
+const scale = 600_000
+
+data Spot { x: Int, y: Int }
+pub data Segment { start: Spot, end: Spot }
+
+fn center(cell: Cell) -> Spot {
+  Spot { x: (2 * cell.column + cell.row.abs() % 2) * scale, y: 3 * cell.row * scale }
+}
+
+fn corners(cell: Cell) -> List<Spot> {
+  [(0, 2), (0, -2), (1, 1), (1, -1), (-1, 1), (-1, -1)].map(((x, y)) => {
+    Spot { x: center(cell).x + x * scale, y: center(cell).y + y * scale }
+  })
+}
+
+// Every wall and closed door, as the segment between the two corners that its cells share.
+pub fn walls_of(map: Board) -> List<Segment> {
+  var walls = List<Segment>()
+  for cell in cells_of(map) {
+    for side in Side.all {
+      if map.barrier(cell.edge(side)) is not :wall | :closed_door { continue }
+      ends = corners(cell).filter(spot => corners(cell.neighbor(side)).has(spot))
+      walls.push(Segment { start: ends[0], end: ends[1] })
+    }
+  }
+
+  walls
+}
+
+fn Segment.turn_to(self, spot: Spot) -> Int {
+  (@end.x - @start.x) * (spot.y - @start.y) - (@end.y - @start.y) * (spot.x - @start.x)
+}
+
+fn Segment.separates(self, other: Segment) -> Bool {
+  @turn_to(other.start).sign() != @turn_to(other.end).sign()
+}
+
+fn Segment.moved(self, x: Int, y: Int) -> Segment {
+  Segment {
+    start: Spot { x: @start.x + x, y: @start.y + y },
+    end: Spot { x: @end.x + x, y: @end.y + y },
+  }
+}
+
+fn is_clear(walls: [Segment], line: Segment) -> Bool {
+  x = (line.end.x - line.start.x) / scale
+  y = (line.end.y - line.start.y) / scale
+  [line.moved(-y, x), line.moved(y, -x)].any(moved => {
+    not walls.any(wall => moved.separates(wall) and wall.separates(moved))
+  })
+}
+
+pub fn can_see(walls: [Segment], viewer: Cell, target: Cell) -> Bool {
+  is_clear(walls, Segment { start: center(viewer), end: center(target) })
+}

@@ -1,0 +1,76 @@
+import ./boards { Plan, cells_of, scatter }
+import ./hex { Edge, Side }
+import ./model
+
+// A map of 9 by 9 cells, with walls on the edges that are listed.
+fn walled(edges: Str) -> Board {
+  var map = Board(9, 9)
+  for word in edges.words() { map.place(Edge.read(word) else panic("not an edge"), :wall) }
+  map
+}
+
+test "a wall across the line hides the target" {
+  expect not can_see(walled("3,4,e"), Cell(1, 4), Cell(7, 4))
+  expect can_see(walled("0,4,e 7,4,e 3,4,ne 3,4,se"), Cell(1, 4), Cell(7, 4))
+}
+
+// The line from 4,2 to 4,4 runs along the edge 3,3,e, and through the corner at each of its ends.
+test "a line may graze walls on one side" {
+  walls = each("3,3,e", "4,2,sw", "4,2,se", "4,2,sw 3,3,e 4,4,nw", "4,2,se 3,3,e 4,4,ne")
+  expect can_see(walled(walls), Cell(4, 2), Cell(4, 4))
+}
+
+test "a line can't pass where walls meet, or between walls that it touches on both sides" {
+  walls = each("4,2,sw 4,2,se", "4,4,nw 4,4,ne", "4,2,sw 3,3,e 4,4,ne", "4,2,sw 4,4,ne")
+  expect not can_see(walled(walls), Cell(4, 2), Cell(4, 4))
+}
+
+test "a line can't slip around a wall that reaches the rim" {
+  expect can_see(walled(""), Cell(0, 0), Cell(0, 2))
+  expect not can_see(walled("0,0,se"), Cell(0, 0), Cell(0, 2))
+}
+
+test "a door blocks sight only while it's closed" {
+  var map = walled("")
+  map.place(Cell(3, 4).edge(:e), :closed_door)
+  expect not can_see(map, Cell(1, 4), Cell(7, 4))
+  map.set_door(Cell(3, 4).edge(:e), is_open: true)
+  expect can_see(map, Cell(1, 4), Cell(7, 4))
+}
+
+test "a cell off the map is refused" {
+  outside = each(Cell(-1, 0), Cell(9, 0), Cell(0, 9), Cell(Int.max_value(), Int.min_value()))
+  expect can_see(walled(""), outside, Cell(0, 0)) fails :off_map(_)
+  expect can_see(walled(""), Cell(0, 0), outside) fails :off_map(_)
+}
+
+fn check_against_model(map: Board, viewer: Cell) {
+  walls = model.walls_of(map)
+  for target in cells_of(map) {
+    expect can_see(map, viewer, target) == model.can_see(walls, viewer, target)
+    expect can_see(map, viewer, target) == can_see(map, target, viewer)
+  }
+}
+
+test "sight agrees with the model, in both directions" (plan: Plan, column: u8, row: u8) {
+  check_against_model(plan.build(), Cell(column % plan.columns, row % plan.rows))
+}
+
+test "long lines agree with the model too" {
+  check_against_model(scatter(30, 30, clutter: 3, seed: 1), each(Cell(0, 0), Cell(14, 17)))
+}
+
+test "nobody sees into a sealed room of any shape" (is_inside: [Bool; 25]) {
+  var map = Board(5, 5)
+  room = cells_of(map).filter(cell => is_inside[5 * cell.row + cell.column])
+  outside = cells_of(map).filter(cell => not room.has(cell))
+  for cell in room {
+    for side in Side.all {
+      if outside.has(cell.neighbor(side)) { map.place(cell.edge(side), :wall) }
+    }
+  }
+
+  for viewer in outside {
+    for target in room { expect not can_see(map, viewer, target) }
+  }
+}
