@@ -3,6 +3,7 @@
 import ./board { Board }
 import ./boards { cells_of }
 import ./hex { Cell, Side }
+import ./sight { Cover, Sight }
 
 // Everything is drawn so large that a line can really be moved by a hair.
 const scale = 600_000
@@ -57,6 +58,13 @@ fn is_clear(walls: [Segment], line: Segment) -> Bool {
   })
 }
 
-pub fn can_see(walls: [Segment], viewer: Cell, target: Cell) -> Bool {
-  is_clear(walls, Segment { start: center(viewer), end: center(target) })
+pub fn look(walls: [Segment], viewer: Cell, target: Cell) -> Sight {
+  line = Segment { start: center(viewer), end: center(target) }
+  if not is_clear(walls, line) { return :hidden }
+
+  outermost = corners(viewer).max_by(spot => line.turn_to(spot)) else panic("a cell has corners")
+  x = (outermost.x - line.start.x) / 6
+  y = (outermost.y - line.start.y) / 6
+  blocked = [-3, -2, -1, 1, 2, 3].count(n => not is_clear(walls, line.moved(n * x, n * y)))
+  :visible(Cover.all[(blocked + 1) / 2])
 }

@@ -5,20 +5,25 @@
 import ./board { Board }
 import ./hex { Cell, Point, Side, clockwise, corner, counterclockwise }
 
+// Which of seven parallel lines to follow. 0 joins the cells' centers, and 1, 2 and 3 lie to its
+// right by that many sixths of the way to a cell's outermost corner. The others lie to its left.
+pub type Lane = Int where -3 <= it <= 3
+
 pub type Lean = left | right
 
 pub type Ray {
   from: Cell,
   to: Cell,
   direction: Point,
-  // How far to the right of the line between the centers it runs, in halves of `rightward`'s unit.
-  // It's odd, and a corner's is even.
+  // How far to the right of the line between the centers it runs, in twelfths of `rightward`'s
+  // unit. It's odd, and a corner's is even.
   offset: Int,
 }
 
-pub fn Ray.new(from: Cell, to: Cell, lean: Lean) -> Ray {
+pub fn Ray.new(from: Cell, to: Cell, lane: Lane, lean: Lean) -> Ray {
   direction = Point { x: to.center().x - from.center().x, y: to.center().y - from.center().y }
-  Ray { from, to, direction, offset: if lean is :left { -1 } else { 1 } }
+  hair = if lean is :left { -1 } else { 1 }
+  Ray { from, to, direction, offset: 2 * lane * half_width(direction) + hair }
 }
 
 // Does the ray get from its first cell to its last without crossing a wall or a closed door?
@@ -44,11 +49,16 @@ fn Ray.exit(self, cell: Cell, ahead: Side) -> Side {
 fn Ray.has_on_right(self, cell: Cell, way: Point) -> Bool {
   x = cell.center().x - @from.center().x + way.x
   y = cell.center().y - @from.center().y + way.y
-  2 * rightward(@direction, Point { x, y }) > @offset
+  12 * rightward(@direction, Point { x, y }) > @offset
 }
 
 // How far `way` leads to the right of `direction`. The unit depends only on `direction`.
 fn rightward(direction: Point, way: Point) -> Int { direction.x * way.y - direction.y * way.x }
+
+// How far a cell's outermost corner is from its center, in `rightward`'s unit.
+fn half_width(direction: Point) -> Int {
+  direction.x.abs() + max(direction.x.abs(), direction.y.abs())
+}
 
 // The side that faces most nearly in this direction.
 fn heading(direction: Point) -> Side {

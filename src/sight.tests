@@ -47,12 +47,14 @@ test "a cell off the map is refused" {
 fn check_against_model(map: Board, viewer: Cell) {
   walls = model.walls_of(map)
   for target in cells_of(map) {
-    expect can_see(map, viewer, target) == model.can_see(walls, viewer, target)
-    expect can_see(map, viewer, target) == can_see(map, target, viewer)
+    expected = model.look(walls, viewer, target)
+    expect can_see(map, viewer, target) == (expected != :hidden)
+    expect look(map, viewer, target) == expected
+    expect look(map, target, viewer) == expected
   }
 }
 
-test "sight agrees with the model, in both directions" (plan: Plan, column: u8, row: u8) {
+test "sight and cover agree with the model, in both directions" (plan: Plan, column: u8, row: u8) {
   check_against_model(plan.build(), Cell(column % plan.columns, row % plan.rows))
 }
 
@@ -73,4 +75,53 @@ test "nobody sees into a sealed room of any shape" (is_inside: [Bool; 25]) {
   for viewer in outside {
     for target in room { expect not can_see(map, viewer, target) }
   }
+}
+
+test "cover grows as walls close in on the line" {
+  expect look(walled(""), Cell(4, 2), Cell(4, 6)) == :visible(:exposed)
+  expect look(walled("3,4,ne"), Cell(1, 4), Cell(7, 5)) == :visible(:exposed)
+  expect look(walled("1,4,se"), Cell(1, 4), Cell(7, 5)) == :visible(:light)
+  expect look(walled("4,2,sw"), Cell(4, 2), Cell(4, 6)) == :visible(:medium)
+  expect look(walled("2,4,se 3,4,e"), Cell(1, 4), Cell(7, 5)) == :visible(:heavy)
+}
+
+test "a straight corridor, a wall behind the target and a wall seen end on give no cover" {
+  corridor = "3,4,nw 3,4,ne 4,4,nw 4,4,ne 3,4,sw 3,4,se 4,4,sw 4,4,se"
+  expect look(walled(corridor), Cell(1, 4), Cell(7, 4)) == :visible(:exposed)
+  expect look(walled("4,4,se 4,4,sw"), Cell(4, 2), Cell(4, 4)) == :visible(:exposed)
+  expect look(walled("3,3,e"), Cell(4, 2), Cell(4, 4)) == :visible(:exposed)
+}
+
+test "a cell sees itself, and a neighbor through a doorway, with no cover" {
+  map = walled("4,4,se 4,4,sw 4,4,w 4,4,nw 4,4,ne 5,4,nw 5,4,sw")
+  expect look(map, Cell(4, 4), each(Cell(4, 4), Cell(5, 4))) == :visible(:exposed)
+}
+
+// A walk from the middle of the map. Turning or mirroring each of its steps does that to its end.
+type Walk = List<Side> where it.size <= 3
+type Turns = Int where 0 <= it < 6
+data Symmetry { turns: Turns, is_mirrored: Bool }
+
+fn Symmetry.side(self, side: Side) -> Side {
+  Side.all[(@turns + if @is_mirrored { 6 - Int(side) } else { Int(side) }) % 6]
+}
+
+fn Symmetry.cell(self, walk: Walk) -> Cell {
+  var cell = Cell(4, 4)
+  for side in walk { cell = cell.neighbor(@side(side)) }
+  cell
+}
+
+test "turning or mirroring the map changes no answer" (
+  walls: List<(Walk, Side)>,
+  cells: [Walk; 6],
+  symmetry: Symmetry,
+) {
+  answers = [Symmetry { turns: 0, is_mirrored: false }, symmetry].map(change => {
+    var map = Board(9, 9)
+    for (walk, side) in walls { map.place(change.cell(walk).edge(change.side(side)), :wall) }
+    cells.flat_map(from => cells.map(to => look(map, change.cell(from), change.cell(to))))
+  })
+
+  expect answers[0] == answers[1]
 }
