@@ -28,6 +28,20 @@ pub fn look(map: Board, viewer: Cell, target: Cell) -> Sight {
   :visible(grade(flanks.count(lane => not is_clear(map, viewer, target, lane))))
 }
 
+// Every cell that's visible from this one, itself included, row by row, with the cover that it has.
+// Fails if the viewer is off the map.
+pub fn view(map: Board, viewer: Cell) -> Map<Cell, Cover> {
+  var seen = Map<Cell, Cover>()
+  for row in 0..map.rows {
+    for column in 0..map.columns {
+      target = Cell(column, row)
+      if look(map, viewer, target) is :visible(cover) { seen[target] = cover }
+    }
+  }
+
+  seen
+}
+
 table grade(blocked_flanks: Int) -> Cover {
   0     => :exposed
   1..=2 => :light

@@ -42,6 +42,7 @@ test "a cell off the map is refused" {
   outside = each(Cell(-1, 0), Cell(9, 0), Cell(0, 9), Cell(Int.max_value(), Int.min_value()))
   expect can_see(walled(""), outside, Cell(0, 0)) fails :off_map(_)
   expect can_see(walled(""), Cell(0, 0), outside) fails :off_map(_)
+  expect view(walled(""), outside) fails :off_map(_)
 }
 
 fn check_against_model(map: Board, viewer: Cell) {
@@ -124,4 +125,20 @@ test "turning or mirroring the map changes no answer" (
   })
 
   expect answers[0] == answers[1]
+}
+
+test "a view lists the cells that the model sees, in order" (plan: Plan, column: u8, row: u8) {
+  map = plan.build()
+  walls = model.walls_of(map)
+  viewer = Cell(column % plan.columns, row % plan.rows)
+  expected = cells_of(map).filter_map(cell => {
+    if model.look(walls, viewer, cell) is :visible(cover) { (cell, cover) } else { none }
+  })
+
+  expect view(map, viewer).map((cell, cover) => (cell, cover)) == expected
+}
+
+test "all of an empty map is in view" (plan: Plan, column: u8, row: u8) {
+  viewer = Cell(column % plan.columns, row % plan.rows)
+  expect view(Board(plan.columns, plan.rows), viewer).size == plan.columns * plan.rows
 }
