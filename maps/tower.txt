@@ -1,0 +1,16 @@
+# A tower in a yard. Its west door, 6,3,w, is closed, and its back door, 8,4,se, is open.
+ / \ / \ / \ / \ / \ / \ / \ / \ / \ / \ / \
+| .   .   .   .   .   .   .   .   .   .   . |
+ \                                           \
+  | .   .   . | .   .   .   .   .   .   .   . |
+ /                           / \ / \         /
+| .   .   .   .   .   .   . | .   . | .   . |
+ \                         /         \       \
+  | .   .   .   .   .   . + .   .   . | .   . |
+ /                         \         /       /
+| .   .   .   .   .   .   . | .   . | .   . |
+ \             /             \ / \ '         \
+  | .   .   . | .   .   .   .   .   .   .   . |
+ /                                           /
+| .   .   .   .   .   .   .   .   .   .   . |
+ \ / \ / \ / \ / \ / \ / \ / \ / \ / \ / \ /
