@@ -42,6 +42,11 @@ pub type Board {
 
 // Makes a map with nothing on it but the wall around its rim.
 pub fn Board.new(columns: Extent, rows: Extent) -> Board {
+  claim result.columns == columns and result.rows == rows
+  claim every edge: Edge {
+    if result.is_inner(edge) { result.barrier(edge) == :nothing }
+  }
+
   Board { columns, rows, edges: List.filled(rows, List.filled(columns, OwnEdges {})) }
 }
 
@@ -69,6 +74,9 @@ pub fn Board.barrier(self, edge: Edge) -> Barrier {
 
 // Replaces what stands on an edge between two cells of the map.
 pub fn Board.place(edit self, edge: Edge, barrier: Barrier) {
+  claim succeeds == (old self).is_inner(edge)
+  claim if succeeds { @differs_only_at(old self, edge, barrier) } else { identical(self, old self) }
+
   if not @has(edge.cell) { fail Problem.off_map(edge.cell) }
   if not @is_inner(edge) { fail Problem.on_rim(edge) }
   here = edge.cell
@@ -85,6 +93,25 @@ pub fn Board.place(edit self, edge: Edge, barrier: Barrier) {
 
 // Opens or closes the door on an edge. It may be that way already.
 pub fn Board.set_door(edit self, edge: Edge, is_open: Bool) {
+  spec door = if is_open { Barrier.open_door } else { Barrier.closed_door }
+
+  claim succeeds == ((old self).barrier(edge) is :closed_door | :open_door)
+  claim if succeeds { @differs_only_at(old self, edge, door) } else { identical(self, old self) }
+
   if @barrier(edge) is not :closed_door | :open_door { fail Problem.no_door(edge) }
   @place(edge, if is_open { :open_door } else { :closed_door })
+}
+
+// The edge now holds `barrier`, under both of its names, and the rest of the map is as it was.
+pub spec fn Board.differs_only_at(self, before: Board, edge: Edge, barrier: Barrier) -> Bool {
+  @columns == before.columns and @rows == before.rows and every other: Edge {
+    @barrier(other)
+      == if other == edge or other == edge.flipped() { barrier } else { before.barrier(other) }
+  }
+}
+
+pub proof fn both_sides_agree(map: Board, edge: Edge) {
+  require map.has(edge.cell)
+
+  claim map.barrier(edge) == map.barrier(edge.flipped())
 }
