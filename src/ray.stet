@@ -2,8 +2,13 @@
 //
 // A ray never touches a corner, because it runs a hair to one side of the line that it stands for.
 // So it always leaves a cell across exactly one edge, and there are no ties to break.
+part proofs/walk
+
 import ./board { Board }
-import ./hex { Cell, Point, Side, clockwise, corner, counterclockwise }
+import ./geometry {
+  Vector, across, along, course, crosses, crosses_nothing, is_right_of, progress, reach, way,
+}
+import ./hex { Cell, Edge, Point, Side, clockwise, corner, counterclockwise, opposite, step }
 
 // Which of seven parallel lines to follow. 0 joins the cells' centers, and 1, 2 and 3 lie to its
 // right by that many sixths of the way to a cell's outermost corner. The others lie to its left.
@@ -11,28 +16,30 @@ pub type Lane = Int where -3 <= it <= 3
 
 pub type Lean = left | right
 
-pub type Ray {
-  from: Cell,
-  to: Cell,
-  direction: Point,
-  // How far to the right of the line between the centers it runs, in twelfths of `rightward`'s
-  // unit. It's odd, and a corner's is even.
-  offset: Int,
-}
-
-pub fn Ray.new(from: Cell, to: Cell, lane: Lane, lean: Lean) -> Ray {
-  direction = Point { x: to.center().x - from.center().x, y: to.center().y - from.center().y }
-  hair = if lean is :left { -1 } else { 1 }
-  Ray { from, to, direction, offset: 2 * lane * half_width(direction) + hair }
-}
+pub data Ray { from: Cell, to: Cell, lane: Lane, lean: Lean }
 
 // Does the ray get from its first cell to its last without crossing a wall or a closed door?
 pub fn Ray.is_clear(self, map: Board) -> Bool {
-  ahead = heading(@direction)
+  require map.has(@from) and map.has(@to)
+
+  claim result == crosses_nothing(map, self)
+
+  ahead = heading(@direction())
   var cell = @from
+  proof starts_and_ends_inside(self)
   while cell != @to {
+    invariant map.has(cell)
+    invariant cell == @to or passes_through(self, cell)
+    invariant 0 <= progress(self, cell) <= progress(self, @to)
+    invariant is_clear_up_to(map, self, cell)
+
+    decreases progress(self, @to) - progress(self, cell)
+
     side = @exit(cell, ahead)
+    spec next = cell.neighbor(side)
+    proof steps_on(self, cell, side, next)
     if map.barrier(cell.edge(side)).blocks_sight { return false }
+    proof stays_clear(map, self, cell, side, next)
     cell = cell.neighbor(side)
   }
 
@@ -41,19 +48,38 @@ pub fn Ray.is_clear(self, map: Board) -> Bool {
 
 // The side by which the ray leaves a cell. It's the one ahead, unless the ray misses that.
 fn Ray.exit(self, cell: Cell, ahead: Side) -> Side {
+  claim if faces(course(self), ahead) and passes_through(self, cell) {
+    is_exit(course(self), drift(self, cell), result)
+  }
+
+  proof right_means_positive_drift(self, cell, corner(ahead))
+  proof right_means_positive_drift(self, cell, corner(counterclockwise(ahead)))
   if @has_on_right(cell, corner(counterclockwise(ahead))) { return counterclockwise(ahead) }
   if @has_on_right(cell, corner(ahead)) { ahead } else { clockwise(ahead) }
 }
 
 // Is this corner of the cell on the ray's right?
-fn Ray.has_on_right(self, cell: Cell, way: Point) -> Bool {
-  x = cell.center().x - @from.center().x + way.x
-  y = cell.center().y - @from.center().y + way.y
-  12 * rightward(@direction, Point { x, y }) > @offset
+fn Ray.has_on_right(self, cell: Cell, point: Point) -> Bool {
+  claim result == is_right_of(self, cell, point)
+
+  x = cell.center().x - @from.center().x + point.x
+  y = cell.center().y - @from.center().y + point.y
+  gap = 6 * rightward(@direction(), Point { x, y }) - @lane * half_width(@direction())
+  prove x == way(@from, cell).x + point.x and y == way(@from, cell).y + point.y
+  prove half_width(@direction()) == reach(course(self))
+  if @lean is :left { gap >= 0 } else { gap > 0 }
 }
 
-// How far `way` leads to the right of `direction`. The unit depends only on `direction`.
-fn rightward(direction: Point, way: Point) -> Int { direction.x * way.y - direction.y * way.x }
+fn Ray.direction(self) -> Point {
+  claim result.x == course(self).x and result.y == course(self).y
+
+  Point { x: @to.center().x - @from.center().x, y: @to.center().y - @from.center().y }
+}
+
+// How far `point` lies to the right of `direction`. The unit depends only on `direction`.
+fn rightward(direction: Point, point: Point) -> Int {
+  direction.x * point.y - direction.y * point.x
+}
 
 // How far a cell's outermost corner is from its center, in `rightward`'s unit.
 fn half_width(direction: Point) -> Int {
@@ -62,6 +88,8 @@ fn half_width(direction: Point) -> Int {
 
 // The side that faces most nearly in this direction.
 fn heading(direction: Point) -> Side {
+  claim faces(Vector { x: direction.x, y: direction.y }, result)
+
   if direction.x.abs() >= direction.y.abs() {
     return if direction.x > 0 { :e } else { :w }
   }

@@ -50,5 +50,6 @@ table grade(blocked_flanks: Int) -> Cover {
 }
 
 fn is_clear(map: Board, from: Cell, to: Cell, lane: Lane) -> Bool {
-  Ray(from, to, lane, :left).is_clear(map) or Ray(from, to, lane, :right).is_clear(map)
+  Ray { from, to, lane, lean: :left }.is_clear(map)
+    or Ray { from, to, lane, lean: :right }.is_clear(map)
 }

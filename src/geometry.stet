@@ -1,0 +1,65 @@
+// What it means for a ray to cross an edge. The claims are stated in these terms, which say nothing
+// of walking from cell to cell. None of this runs, and its arithmetic is exact.
+import ./board { Board }
+import ./hex { Cell, Edge, Point, corner, counterclockwise, step }
+import ./ray { Ray }
+
+// A `Point` whose numbers have no limit.
+pub spec data Vector { x: Int, y: Int }
+
+// The way from one cell's center to another's.
+pub spec fn way(from: Cell, to: Cell) -> Vector {
+  Vector {
+    x: 2 * (to.column - from.column) + to.row.floor_mod(2) - from.row.floor_mod(2),
+    y: 3 * (to.row - from.row),
+  }
+}
+
+// How far x, y lies to the right of a direction, and how far along it. A unit of x is as long as √3
+// units of y, hence the 3.
+pub spec fn across(direction: Vector, x: Int, y: Int) -> Int { direction.x * y - direction.y * x }
+
+pub spec fn along(direction: Vector, x: Int, y: Int) -> Int {
+  3 * direction.x * x + direction.y * y
+}
+
+// How far a cell's outermost corner lies across from its center.
+pub spec fn reach(direction: Vector) -> Int {
+  max(
+    across(direction, 0, 2).abs(),
+    max(across(direction, 1, 1).abs(), across(direction, 1, -1).abs()),
+  )
+}
+
+pub spec fn course(ray: Ray) -> Vector { way(ray.from, ray.to) }
+
+// How far a cell's center lies along the ray.
+pub spec fn progress(ray: Ray, cell: Cell) -> Int {
+  along(course(ray), way(ray.from, cell).x, way(ray.from, cell).y)
+}
+
+// Is this corner of the cell to the right of the ray? One that's exactly on the ray's lane is to
+// the right of a ray that leans left.
+pub spec fn is_right_of(ray: Ray, cell: Cell, point: Point) -> Bool {
+  center = way(ray.from, cell)
+  gap = 6 * across(course(ray), center.x + point.x, center.y + point.y)
+    - ray.lane * reach(course(ray))
+  gap > 0 or (gap == 0 and ray.lean is :left)
+}
+
+// The edge's ends are on opposite sides of the ray, and neither of its cells is behind the ray's
+// first cell or beyond its last.
+pub spec fn crosses(ray: Ray, edge: Edge) -> Bool {
+  here = progress(ray, edge.cell)
+  there = here + along(course(ray), step(edge.side).x, step(edge.side).y)
+  is_right_of(ray, edge.cell, corner(edge.side))
+      != is_right_of(ray, edge.cell, corner(counterclockwise(edge.side)))
+    and 0 <= here <= progress(ray, ray.to)
+    and 0 <= there <= progress(ray, ray.to)
+}
+
+pub spec fn crosses_nothing(map: Board, ray: Ray) -> Bool {
+  every edge: Edge {
+    if map.has(edge.cell) and crosses(ray, edge) { not map.barrier(edge).blocks_sight }
+  }
+}
