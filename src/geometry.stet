@@ -1,7 +1,7 @@
 // What it means for a ray to cross an edge. The claims are stated in these terms, which say nothing
 // of walking from cell to cell. None of this runs, and its arithmetic is exact.
 import ./board { Board }
-import ./hex { Cell, Edge, Point, corner, counterclockwise, step }
+import ./hex { Cell, Edge, Point, Side, corner, counterclockwise, step }
 import ./ray { Ray }
 
 // A `Point` whose numbers have no limit.
@@ -58,8 +58,21 @@ pub spec fn crosses(ray: Ray, edge: Edge) -> Bool {
     and 0 <= there <= progress(ray, ray.to)
 }
 
+pub spec fn is_shut(map: Board, edge: Edge) -> Bool { map.barrier(edge) is :wall | :closed_door }
+
 pub spec fn crosses_nothing(map: Board, ray: Ray) -> Bool {
   every edge: Edge {
-    if map.has(edge.cell) and crosses(ray, edge) { not map.barrier(edge).blocks_sight }
+    if map.has(edge.cell) and crosses(ray, edge) { not is_shut(map, edge) }
+  }
+}
+
+// Every edge between a cell of the room and any other cell has a wall or a closed door.
+pub spec fn is_sealed(map: Board, room: Set<Cell>) -> Bool {
+  every cell: Cell {
+    every side: Side {
+      if map.has(cell) and room.has(cell) and not room.has(cell.neighbor(side)) {
+        is_shut(map, cell.edge(side))
+      }
+    }
   }
 }

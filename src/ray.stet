@@ -6,7 +6,8 @@ part proofs/walk
 
 import ./board { Board }
 import ./geometry {
-  Vector, across, along, course, crosses, crosses_nothing, is_right_of, progress, reach, way,
+  Vector, across, along, course, crosses, crosses_nothing, is_right_of, is_sealed, progress, reach,
+  way,
 }
 import ./hex { Cell, Edge, Point, Side, clockwise, corner, counterclockwise, opposite, step }
 
@@ -23,6 +24,12 @@ pub fn Ray.is_clear(self, map: Board) -> Bool {
   require map.has(@from) and map.has(@to)
 
   claim result == crosses_nothing(map, self)
+  claim every room: Set<Cell> {
+    if result and is_sealed(map, room) and room.has(@from) { room.has(@to) }
+  }
+
+  claim never panics
+  claim terminates
 
   ahead = heading(@direction())
   var cell = @from
@@ -32,6 +39,9 @@ pub fn Ray.is_clear(self, map: Board) -> Bool {
     invariant cell == @to or passes_through(self, cell)
     invariant 0 <= progress(self, cell) <= progress(self, @to)
     invariant is_clear_up_to(map, self, cell)
+    invariant every room: Set<Cell> {
+      if is_sealed(map, room) and room.has(@from) { room.has(cell) }
+    }
 
     decreases progress(self, @to) - progress(self, cell)
 
@@ -48,6 +58,8 @@ pub fn Ray.is_clear(self, map: Board) -> Bool {
 
 // The side by which the ray leaves a cell. It's the one ahead, unless the ray misses that.
 fn Ray.exit(self, cell: Cell, ahead: Side) -> Side {
+  proved require fits(@from) and fits(@to) and fits(cell)
+
   claim if faces(course(self), ahead) and passes_through(self, cell) {
     is_exit(course(self), drift(self, cell), result)
   }
@@ -60,13 +72,20 @@ fn Ray.exit(self, cell: Cell, ahead: Side) -> Side {
 
 // Is this corner of the cell on the ray's right?
 fn Ray.has_on_right(self, cell: Cell, point: Point) -> Bool {
+  proved require fits(@from) and fits(@to) and fits(cell)
+  proved require -1 <= point.x <= 1 and -2 <= point.y <= 2
+
   claim result == is_right_of(self, cell, point)
+  claim never panics
 
   x = cell.center().x - @from.center().x + point.x
   y = cell.center().y - @from.center().y + point.y
-  gap = 6 * rightward(@direction(), Point { x, y }) - @lane * half_width(@direction())
   prove x == way(@from, cell).x + point.x and y == way(@from, cell).y + point.y
-  prove half_width(@direction()) == reach(course(self))
+  aside = rightward(@direction(), Point { x, y })
+  prove aside == across(course(self), way(@from, cell).x + point.x, way(@from, cell).y + point.y)
+  width = half_width(@direction())
+  prove width == reach(course(self))
+  gap = 6 * aside - @lane * width
   if @lean is :left { gap >= 0 } else { gap > 0 }
 }
 
@@ -78,6 +97,11 @@ fn Ray.direction(self) -> Point {
 
 // How far `point` lies to the right of `direction`. The unit depends only on `direction`.
 fn rightward(direction: Point, point: Point) -> Int {
+  proved require is_short(direction) and is_short(point)
+
+  claim result.abs() <= 32 * board.max_extent * board.max_extent
+  claim never panics
+
   direction.x * point.y - direction.y * point.x
 }
 

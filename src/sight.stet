@@ -7,15 +7,16 @@
 import ./board { Board, Problem }
 import ./hex { Cell }
 import ./ray { Lane, Ray }
+import ./rules { blocked_within, cover_of, is_open, sight_of }
 
 pub type Cover = exposed | light | medium | heavy
 pub type Sight = hidden | visible(Cover)
 
-// The lines beside the one between the centers. Together they span a figure half as wide as a cell.
-const flanks: [Lane; 6] = [-3, -2, -1, 1, 2, 3]
-
 // Is the line between the centers of two cells clear? Fails if either is off the map.
 pub fn can_see(map: Board, viewer: Cell, target: Cell) -> Bool {
+  claim succeeds == (map.has(viewer) and map.has(target))
+  claim if succeeds { result == is_open(map, viewer, target, 0) }
+
   if not map.has(viewer) { fail Problem.off_map(viewer) }
   if not map.has(target) { fail Problem.off_map(target) }
   is_clear(map, viewer, target, 0)
@@ -24,16 +25,54 @@ pub fn can_see(map: Board, viewer: Cell, target: Cell) -> Bool {
 // Says whether the target is visible, and if so how much cover it has. Fails if either cell is off
 // the map.
 pub fn look(map: Board, viewer: Cell, target: Cell) -> Sight {
+  claim succeeds == (map.has(viewer) and map.has(target))
+  claim if succeeds { result == sight_of(map, viewer, target) }
+  claim never panics
+  claim terminates
+
   if not can_see(map, viewer, target) { return :hidden }
-  :visible(grade(flanks.count(lane => not is_clear(map, viewer, target, lane))))
+
+  // Three lanes flank the center on each side. Together they span a figure half as wide as a cell.
+  var blocked = 0
+  for distance in 1..4 {
+    invariant blocked == blocked_within(map, viewer, target, distance - 1)
+
+    if not is_clear(map, viewer, target, -distance) { blocked += 1 }
+    if not is_clear(map, viewer, target, distance) { blocked += 1 }
+  }
+
+  :visible(grade(blocked))
 }
 
 // Every cell that's visible from this one, itself included, row by row, with the cover that it has.
 // Fails if the viewer is off the map.
 pub fn view(map: Board, viewer: Cell) -> Map<Cell, Cover> {
+  claim succeeds == map.has(viewer)
+  claim if succeeds {
+    every cell: Cell { result.get(cell) == cover_of(map, viewer, cell) }
+  }
+
+  claim never panics
+  claim terminates
+
   var seen = Map<Cell, Cover>()
   for row in 0..map.rows {
+    invariant row == 0 or map.has(viewer)
+    invariant every cell: Cell {
+      seen.get(cell) == if cell.row < row { cover_of(map, viewer, cell) } else { none }
+    }
+
     for column in 0..map.columns {
+      invariant (row == 0 and column == 0) or map.has(viewer)
+      invariant every cell: Cell {
+        seen.get(cell)
+          == if cell.row < row or (cell.row == row and cell.column < column) {
+            cover_of(map, viewer, cell)
+          } else {
+            none
+          }
+      }
+
       target = Cell(column, row)
       if look(map, viewer, target) is :visible(cover) { seen[target] = cover }
     }
@@ -50,6 +89,11 @@ table grade(blocked_flanks: Int) -> Cover {
 }
 
 fn is_clear(map: Board, from: Cell, to: Cell, lane: Lane) -> Bool {
+  proved require map.has(from) and map.has(to)
+
+  claim result == is_open(map, from, to, lane)
+  claim never panics
+
   Ray { from, to, lane, lean: :left }.is_clear(map)
     or Ray { from, to, lane, lean: :right }.is_clear(map)
 }

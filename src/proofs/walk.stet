@@ -5,6 +5,15 @@
 // through which the ray does.
 part of ray
 
+// The cell could be on some board, so its numbers are small enough to multiply.
+spec fn fits(cell: Cell) -> Bool {
+  0 <= cell.column < board.max_extent and 0 <= cell.row < board.max_extent
+}
+
+spec fn is_short(point: Point) -> Bool {
+  point.x.abs() <= 4 * board.max_extent and point.y.abs() <= 4 * board.max_extent
+}
+
 // How far along a direction a step across this side leads.
 spec fn advance(direction: Vector, side: Side) -> Int {
   along(direction, step(side).x, step(side).y)

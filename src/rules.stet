@@ -1,0 +1,40 @@
+// What the answers have to be, in the words of README.md. None of this runs.
+import ./board { Board }
+import ./geometry { crosses_nothing }
+import ./hex { Cell }
+import ./ray { Lane, Ray }
+import ./sight { Cover, Sight }
+
+// The rule for grazing: a lane is open if a ray gets through a hair to one side of it or the other.
+pub spec fn is_open(map: Board, from: Cell, to: Cell, lane: Lane) -> Bool {
+  crosses_nothing(map, Ray { from, to, lane, lean: :left })
+    or crosses_nothing(map, Ray { from, to, lane, lean: :right })
+}
+
+// How many of the lanes that are at most this far from the center one are blocked.
+pub spec fn blocked_within(map: Board, from: Cell, to: Cell, distance: Int) -> Int {
+  require 0 <= distance <= 3
+
+  claim 0 <= result <= 2 * distance
+
+  if distance == 0 { return 0 }
+  on_left = if is_open(map, from, to, -distance) { 0 } else { 1 }
+  on_right = if is_open(map, from, to, distance) { 0 } else { 1 }
+  on_left + on_right + blocked_within(map, from, to, distance - 1)
+}
+
+// What `look` has to answer.
+pub spec fn sight_of(map: Board, viewer: Cell, target: Cell) -> Sight {
+  if not is_open(map, viewer, target, 0) { return :hidden }
+  match blocked_within(map, viewer, target, 3) {
+    0 => :visible(:exposed)
+    1 | 2 => :visible(:light)
+    3 | 4 => :visible(:medium)
+    else => :visible(:heavy)
+  }
+}
+
+// What `view` has to hold for a cell.
+pub spec fn cover_of(map: Board, viewer: Cell, cell: Cell) -> Cover? {
+  if map.has(cell) and sight_of(map, viewer, cell) is :visible(cover) { cover } else { none }
+}
