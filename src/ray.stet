@@ -25,7 +25,7 @@ pub fn Ray.is_clear(self, map: Board) -> Bool {
 
   claim result == crosses_nothing(map, self)
   claim every room: Set<Cell> {
-    if result and is_sealed(map, room) and room.has(@from) { room.has(@to) }
+    if result and is_sealed(map, room) { room.has(@to) == room.has(@from) }
   }
 
   claim never panics
@@ -40,7 +40,7 @@ pub fn Ray.is_clear(self, map: Board) -> Bool {
     invariant 0 <= progress(self, cell) <= progress(self, @to)
     invariant is_clear_up_to(map, self, cell)
     invariant every room: Set<Cell> {
-      if is_sealed(map, room) and room.has(@from) { room.has(cell) }
+      if is_sealed(map, room) { room.has(cell) == room.has(@from) }
     }
 
     decreases progress(self, @to) - progress(self, cell)
@@ -50,6 +50,7 @@ pub fn Ray.is_clear(self, map: Board) -> Bool {
     proof steps_on(self, cell, side, next)
     if map.barrier(cell.edge(side)).blocks_sight { return false }
     proof stays_clear(map, self, cell, side, next)
+    proof stays_in_rooms(map, cell, side, next)
     cell = cell.neighbor(side)
   }
 

@@ -16,6 +16,8 @@ pub type Sight = hidden | visible(Cover)
 pub fn can_see(map: Board, viewer: Cell, target: Cell) -> Bool {
   claim succeeds == (map.has(viewer) and map.has(target))
   claim if succeeds { result == is_open(map, viewer, target, 0) }
+  claim never panics
+  claim terminates
 
   if not map.has(viewer) { fail Problem.off_map(viewer) }
   if not map.has(target) { fail Problem.off_map(target) }
@@ -93,6 +95,7 @@ fn is_clear(map: Board, from: Cell, to: Cell, lane: Lane) -> Bool {
 
   claim result == is_open(map, from, to, lane)
   claim never panics
+  claim terminates
 
   Ray { from, to, lane, lean: :left }.is_clear(map)
     or Ray { from, to, lane, lean: :right }.is_clear(map)

@@ -257,3 +257,16 @@ proof fn stays_clear(map: Board, ray: Ray, cell: Cell, side: Side, next: Cell) {
     skips_no_edge(ray, cell, side, next, edge, edge.cell.neighbor(edge.side))
   }
 }
+
+proof fn stays_in_rooms(map: Board, cell: Cell, side: Side, next: Cell) {
+  require map.has(cell) and is_step(cell, side, next)
+  require not map.barrier(Edge { cell, side }).blocks_sight
+
+  claim every room: Set<Cell> {
+    if is_sealed(map, room) { room.has(cell) == room.has(next) }
+  }
+
+  prove next == cell.neighbor(side) and cell == next.neighbor(opposite(side)) and map.has(next)
+  prove not geometry.is_shut(map, cell.edge(side))
+  prove not geometry.is_shut(map, next.edge(opposite(side)))
+}

@@ -1,0 +1,130 @@
+// What a player relies on, stated about the library's own calls.
+import ./board { Board }
+import ./geometry {
+  course, crosses, crosses_nothing, is_right_of, is_sealed, is_shut, progress, reach,
+}
+import ./hex { Cell, Edge, Point }
+import ./ray { Lane, Ray }
+import ./rules { blocked_within, is_open }
+import ./sight { Sight, can_see, look }
+
+pub proof fn both_directions_agree(map: Board, a: Cell, b: Cell) {
+  require map.has(a) and map.has(b)
+
+  claim can_see(map, a, b) == can_see(map, b, a)
+  claim look(map, a, b) == look(map, b, a)
+
+  lanes_run_both_ways(map, a, b, 0)
+  flanks_agree(map, a, b, 3)
+}
+
+pub proof fn sealed_rooms_are_private(map: Board, room: Set<Cell>, inside: Cell, outside: Cell) {
+  require map.has(inside) and map.has(outside)
+  require is_sealed(map, room) and room.has(inside) and not room.has(outside)
+
+  claim not can_see(map, inside, outside) and look(map, inside, outside) == :hidden
+  claim not can_see(map, outside, inside) and look(map, outside, inside) == :hidden
+}
+
+// Building a wall or closing a door never reveals a cell, and never takes cover away.
+pub proof fn shutting_never_exposes(before: Board, after: Board, a: Cell, b: Cell) {
+  require shuts_as_much(before, after) and before.has(a) and before.has(b)
+
+  claim shelter(look(before, a, b)) <= shelter(look(after, a, b))
+
+  lanes_stay_blocked(before, after, a, b, 0)
+  flanks_stay_blocked(before, after, a, b, 3)
+}
+
+// All that matters is which edges are shut, so a closed door is a wall and an open one is nothing.
+pub proof fn doors_are_walls_or_nothing(one: Board, other: Board, a: Cell, b: Cell) {
+  require shuts_as_much(one, other) and shuts_as_much(other, one) and one.has(a) and one.has(b)
+
+  claim look(one, a, b) == look(other, a, b)
+
+  shutting_never_exposes(one, other, a, b)
+  shutting_never_exposes(other, one, a, b)
+}
+
+// The maps are the same size, and each edge that's shut on the first is shut on the second.
+pub spec fn shuts_as_much(before: Board, after: Board) -> Bool {
+  before.columns == after.columns and before.rows == after.rows and every edge: Edge {
+    if is_shut(before, edge) { is_shut(after, edge) }
+  }
+}
+
+pub spec fn shelter(answer: Sight) -> Int {
+  match answer {
+    :visible(:exposed) => 0
+    :visible(:light) => 1
+    :visible(:medium) => 2
+    :visible(:heavy) => 3
+    :hidden => 4
+  }
+}
+
+// The same ray, followed from its other end. What was on its left is now on its right.
+spec fn reversed(ray: Ray) -> Ray {
+  Ray {
+    from: ray.to,
+    to: ray.from,
+    lane: -ray.lane,
+    lean: if ray.lean is :left { :right } else { :left },
+  }
+}
+
+proof fn reversing_swaps_sides(ray: Ray, cell: Cell, point: Point) {
+  claim is_right_of(reversed(ray), cell, point) != is_right_of(ray, cell, point)
+
+  prove reach(course(reversed(ray))) == reach(course(ray))
+}
+
+proof fn reversing_keeps_crossings(ray: Ray, edge: Edge) {
+  claim crosses(reversed(ray), edge) == crosses(ray, edge)
+
+  reversing_swaps_sides(ray, edge.cell, hex.corner(edge.side))
+  reversing_swaps_sides(ray, edge.cell, hex.corner(hex.counterclockwise(edge.side)))
+  prove progress(reversed(ray), edge.cell) == progress(ray, ray.to) - progress(ray, edge.cell)
+  prove progress(reversed(ray), ray.from) == progress(ray, ray.to)
+}
+
+proof fn rays_run_both_ways(map: Board, ray: Ray) {
+  claim crosses_nothing(map, reversed(ray)) == crosses_nothing(map, ray)
+
+  prove every edge: Edge { crosses(reversed(ray), edge) == crosses(ray, edge) } by {
+    reversing_keeps_crossings(ray, edge)
+  }
+}
+
+proof fn lanes_run_both_ways(map: Board, a: Cell, b: Cell, lane: Lane) {
+  claim is_open(map, a, b, lane) == is_open(map, b, a, -lane)
+
+  rays_run_both_ways(map, Ray { from: a, to: b, lane, lean: :left })
+  rays_run_both_ways(map, Ray { from: a, to: b, lane, lean: :right })
+}
+
+proof fn flanks_agree(map: Board, a: Cell, b: Cell, distance: Int) {
+  require 0 <= distance <= 3
+
+  claim blocked_within(map, a, b, distance) == blocked_within(map, b, a, distance)
+
+  lanes_run_both_ways(map, a, b, distance)
+  lanes_run_both_ways(map, a, b, -distance)
+  if distance > 0 { flanks_agree(map, a, b, distance - 1) }
+}
+
+proof fn lanes_stay_blocked(before: Board, after: Board, a: Cell, b: Cell, lane: Lane) {
+  require shuts_as_much(before, after)
+
+  claim if is_open(after, a, b, lane) { is_open(before, a, b, lane) }
+}
+
+proof fn flanks_stay_blocked(before: Board, after: Board, a: Cell, b: Cell, distance: Int) {
+  require shuts_as_much(before, after) and 0 <= distance <= 3
+
+  claim blocked_within(before, a, b, distance) <= blocked_within(after, a, b, distance)
+
+  lanes_stay_blocked(before, after, a, b, distance)
+  lanes_stay_blocked(before, after, a, b, -distance)
+  if distance > 0 { flanks_stay_blocked(before, after, a, b, distance - 1) }
+}
