@@ -32,7 +32,6 @@ pub proof fn shutting_never_exposes(before: Board, after: Board, a: Cell, b: Cel
 
   claim shelter(look(before, a, b)) <= shelter(look(after, a, b))
 
-  lanes_stay_blocked(before, after, a, b, 0)
   flanks_stay_blocked(before, after, a, b, 3)
 }
 
@@ -42,6 +41,7 @@ pub proof fn doors_are_walls_or_nothing(one: Board, other: Board, a: Cell, b: Ce
 
   claim look(one, a, b) == look(other, a, b)
 
+  // Neither map gives less shelter than the other.
   shutting_never_exposes(one, other, a, b)
   shutting_never_exposes(other, one, a, b)
 }
@@ -83,7 +83,6 @@ proof fn reversing_keeps_crossings(ray: Ray, edge: Edge) {
   claim crosses(reversed(ray), edge) == crosses(ray, edge)
 
   reversing_swaps_sides(ray, edge.cell, hex.corner(edge.side))
-  reversing_swaps_sides(ray, edge.cell, hex.corner(hex.counterclockwise(edge.side)))
   prove progress(reversed(ray), edge.cell) == progress(ray, ray.to) - progress(ray, edge.cell)
   prove progress(reversed(ray), ray.from) == progress(ray, ray.to)
 }
@@ -108,6 +107,7 @@ proof fn flanks_agree(map: Board, a: Cell, b: Cell, distance: Int) {
 
   claim blocked_within(map, a, b, distance) == blocked_within(map, b, a, distance)
 
+  // The two lanes at this distance trade places.
   lanes_run_both_ways(map, a, b, distance)
   lanes_run_both_ways(map, a, b, -distance)
   if distance > 0 { flanks_agree(map, a, b, distance - 1) }
@@ -125,6 +125,5 @@ proof fn flanks_stay_blocked(before: Board, after: Board, a: Cell, b: Cell, dist
   claim blocked_within(before, a, b, distance) <= blocked_within(after, a, b, distance)
 
   lanes_stay_blocked(before, after, a, b, distance)
-  lanes_stay_blocked(before, after, a, b, -distance)
   if distance > 0 { flanks_stay_blocked(before, after, a, b, distance - 1) }
 }

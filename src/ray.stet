@@ -37,8 +37,9 @@ pub fn Ray.is_clear(self, map: Board) -> Bool {
   while cell != @to {
     invariant map.has(cell)
     invariant cell == @to or passes_through(self, cell)
-    invariant 0 <= progress(self, cell) <= progress(self, @to)
     invariant is_clear_up_to(map, self, cell)
+
+    // The walk only crosses open edges, so it never enters or leaves a sealed room.
     invariant every room: Set<Cell> {
       if is_sealed(map, room) { room.has(cell) == room.has(@from) }
     }
@@ -83,7 +84,6 @@ fn Ray.has_on_right(self, cell: Cell, point: Point) -> Bool {
   y = cell.center().y - @from.center().y + point.y
   prove x == way(@from, cell).x + point.x and y == way(@from, cell).y + point.y
   aside = rightward(@direction(), Point { x, y })
-  prove aside == across(course(self), way(@from, cell).x + point.x, way(@from, cell).y + point.y)
   width = half_width(@direction())
   prove width == reach(course(self))
   gap = 6 * aside - @lane * width

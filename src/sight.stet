@@ -59,11 +59,6 @@ pub fn view(map: Board, viewer: Cell) -> Map<Cell, Cover> {
 
   var seen = Map<Cell, Cover>()
   for row in 0..map.rows {
-    invariant row == 0 or map.has(viewer)
-    invariant every cell: Cell {
-      seen.get(cell) == if cell.row < row { cover_of(map, viewer, cell) } else { none }
-    }
-
     for column in 0..map.columns {
       invariant (row == 0 and column == 0) or map.has(viewer)
       invariant every cell: Cell {

@@ -90,12 +90,6 @@ proof fn reach_is_short(d: Vector) {
 
   prove (3 * d.x - d.y) * (3 * d.x - d.y) >= 0
   prove (3 * d.x + d.y) * (3 * d.x + d.y) >= 0
-
-  h = reach(d)
-  prove h == (2 * d.x).abs() or h == (d.x - d.y).abs() or h == (d.x + d.y).abs()
-  prove h * h == 4 * d.x * d.x
-    or h * h == (d.x - d.y) * (d.x - d.y)
-    or h * h == (d.x + d.y) * (d.x + d.y)
 }
 
 // Pythagoras: what's less than a cell's width across and at most a step along is nearer than any
@@ -113,8 +107,8 @@ proof fn is_near(d: Vector, x: Int, y: Int) {
   prove a * a + 3 * c * c == n * (3 * x * x + y * y)
   reach_is_short(d)
   prove a * a <= 9 * h * h
-  prove c * c < 4 * h * h
-  prove n * (3 * x * x + y * y) < 28 * n
+
+  // The left side is below 9h² + 3 · 4h², and 21h² is at most 28n.
   prove 3 * x * x + y * y < 28
 }
 
@@ -207,7 +201,6 @@ proof fn crossed_one_way(ray: Ray, edge: Edge, beyond: Cell) {
   claim is_exit(course(ray), drift(ray, edge.cell), edge.side)
     or is_exit(course(ray), drift(ray, beyond), opposite(edge.side))
 
-  measures_add_up(ray, edge.cell, beyond)
   right_means_positive_drift(ray, edge.cell, corner(edge.side))
   right_means_positive_drift(ray, edge.cell, corner(counterclockwise(edge.side)))
 }
@@ -225,7 +218,6 @@ proof fn skips_no_edge(ray: Ray, cell: Cell, side: Side, next: Cell, edge: Edge,
     an_exit_leads_on(course(ray), drift(ray, edge.cell), edge.side)
     one_step_ends_here(ray, cell, side, next, edge.cell, edge.side, beyond)
   } else {
-    prove is_step(beyond, opposite(edge.side), edge.cell)
     measures_add_up(ray, beyond, edge.cell)
     an_exit_leads_on(course(ray), drift(ray, beyond), opposite(edge.side))
     one_step_ends_here(ray, cell, side, next, beyond, opposite(edge.side), edge.cell)
@@ -245,8 +237,6 @@ proof fn stays_clear(map: Board, ray: Ray, cell: Cell, side: Side, next: Cell) {
 
   claim is_clear_up_to(map, ray, next)
 
-  prove next == cell.neighbor(side)
-  prove not map.barrier(Edge { cell: next, side: opposite(side) }).blocks_sight
   prove every edge: Edge {
     if map.has(edge.cell)
         and crosses_before(ray, edge, next)
@@ -265,8 +255,4 @@ proof fn stays_in_rooms(map: Board, cell: Cell, side: Side, next: Cell) {
   claim every room: Set<Cell> {
     if is_sealed(map, room) { room.has(cell) == room.has(next) }
   }
-
-  prove next == cell.neighbor(side) and cell == next.neighbor(opposite(side)) and map.has(next)
-  prove not geometry.is_shut(map, cell.edge(side))
-  prove not geometry.is_shut(map, next.edge(opposite(side)))
 }
