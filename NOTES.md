@@ -17,3 +17,9 @@
 5. A closed door is as good as a wall, and an open door is as good as nothing. Working one door
    changes nothing else on the map.
 6. The view from a cell has every cell that can be seen from it, and no other.
+
+## Other rules
+- A cell sees itself, with no cover, and is part of its own view.
+- Opening a door that's open, or closing one that's closed, is no mistake. Asking the command to both
+  open and close the same door is refused.
+- Above a drawing, only the last three digits of each column's number are shown.
