@@ -37,6 +37,9 @@ pub fn Ray.is_clear(self, map: Board) -> Bool {
   while cell != @to {
     invariant map.has(cell)
     invariant cell == @to or passes_through(self, cell)
+
+    // The walk never overshoots its last cell, and nothing that the ray has crossed so far is shut.
+    invariant 0 <= progress(self, cell) <= progress(self, @to)
     invariant is_clear_up_to(map, self, cell)
 
     // The walk only crosses open edges, so it never enters or leaves a sealed room.
