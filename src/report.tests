@@ -1,0 +1,105 @@
+import ./board { Barrier }
+import ./boards { Plan, cells_of, scatter }
+import ./hex { Side }
+import ./model
+
+// Where each side of a cell is drawn: lines down and characters across from the cell's own mark.
+table stroke(side: Side) -> (Int, Int, Char) {
+  :e  => (0, 2, '|')
+  :se => (1, 1, '/')
+  :sw => (1, -1, '\\')
+  :w  => (0, -2, '|')
+  :nw => (-1, -1, '/')
+  :ne => (-1, 1, '\\')
+}
+
+fn write_ending_at(edit line: List<Char>, last: Int, number: Int) {
+  digits = "{number}".char_list()
+  for at, digit in digits { line[last + 1 - digits.size + at] = digit }
+}
+
+// A model of the drawing, which paints one cell at a time on a blank sheet. `margin` is the number
+// of digits in the last row's number.
+fn painted(map: Board, viewer: Cell, margin: Int) -> Text {
+  walls = model.walls_of(map)
+  var sheet = List.filled(2 * map.rows + 2, List.filled(margin + 4 * map.columns + 4, Char(' ')))
+  for cell in cells_of(map) {
+    line = 2 * cell.row + 2
+    at = margin + 3 + 4 * cell.column + 2 * (cell.row % 2)
+    if cell.row == 0 { write_ending_at(edit sheet[0], at, cell.column % 1000) }
+    write_ending_at(edit sheet[line], margin - 1, cell.row)
+    sheet[line][at] = match model.look(walls, viewer, cell) {
+      _ if cell == viewer => '@'
+      :visible(cover) => ".123".char_list()[Int(cover)]
+      :hidden => ' '
+    }
+
+    for side in Side.all {
+      (down, across, wall) = stroke(side)
+      sheet[line + down][at + across] = match map.barrier(cell.edge(side)) {
+        :nothing => ' '
+        :wall => wall
+        :closed_door => '+'
+        :open_door => '\''
+      }
+    }
+  }
+
+  lines = sheet.map(line => "{line.map(char => "{char}").join("").trim_end()}\n")
+  lines.join("") + "@ viewer   . exposed   1 light, 2 medium, 3 heavy cover   blank: hidden\n"
+}
+
+test "a drawing agrees with the model" (plan: Plan, column: u8, row: u8) {
+  map = plan.build()
+  viewer = Cell(column % plan.columns, row % plan.rows)
+  expect drawing(map, viewer) == painted(map, viewer, margin: 1)
+}
+
+// From 0,0, this has cells with every grade of cover, and hidden ones.
+fn yard() -> Board {
+  var map = Board(7, 3)
+  map.place(Cell(1, 0).edge(:se), :wall)
+  map.place(Cell(2, 0).edge(:e), :closed_door)
+  map
+}
+
+test "each grade of cover has its own mark" {
+  expect drawing(yard(), Cell(0, 0)) == painted(yard(), Cell(0, 0), margin: 1)
+  expect drawing(yard(), Cell(0, 0)).lines()[..8] == [
+    `    0   1   2   3   4   5   6`,
+    `   / \ / \ / \ / \ / \ / \ / \`,
+    `0 | @   .   . +               |`,
+    `   \     /                     \`,
+    `1   | .   2           2   3   3 |`,
+    `   /                           /`,
+    `2 | 2   .   1   2             |`,
+    `   \ / \ / \ / \ / \ / \ / \ /`,
+  ]
+}
+
+test verdict {
+  :hidden            => "hidden\n"
+  :visible(:exposed) => "visible, with no cover\n"
+  :visible(:light)   => "visible, with light cover\n"
+  :visible(:medium)  => "visible, with medium cover\n"
+  :visible(:heavy)   => "visible, with heavy cover\n"
+}
+
+test "the margin is as wide as the last row's number" {
+  (rows, margin) = each((10, 1), (11, 2), (100, 2), (101, 3))
+  map = scatter(2, rows, clutter: 5, seed: 1)
+  expect drawing(map, Cell(1, 9)) == painted(map, Cell(1, 9), margin)
+}
+
+test "only the last three digits of a column's number are shown" {
+  header = drawing(Board(1002, 1), Cell(0, 0)).lines()[0]
+  expect header.starts_with("    0   1   2   3   4   5   6   7   8   9  10  11")
+  expect header.ends_with(" 998 999   0   1")
+  expect header.size == 1 + 4 * 1002
+}
+
+test "a listing names each grade of cover, and leaves out hidden cells" {
+  expect listing(yard(), Cell(0, 0)).lines().join("; ")
+    == "0,0 exposed; 1,0 exposed; 2,0 exposed; 0,1 exposed; 1,1 medium; 4,1 medium; 5,1 heavy; "
+      + "6,1 heavy; 0,2 medium; 1,2 exposed; 2,2 light; 3,2 medium"
+}
