@@ -40,7 +40,7 @@ $ tmp/main list maps/tower.txt 7,3 --close 8,4,se
 
 `--open` and `--close` can be repeated, and never change the file. The exit code is 0 for an answer,
 even "hidden", 1 for a mistake in the map, 2 for a wrong argument or a file that can't be read, and 3
-if output was lost.
+if output was lost. If the reader of a pipe goes away, as `head` does, it's 141.
 
 ## Maps
 

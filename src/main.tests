@@ -1,5 +1,5 @@
 // These tests run the real main on a simulated machine.
-import server/scenarios { CommandResult, run_command, start_command }
+import server/scenarios { CommandResult, read_file, run_command, start_command, write_file }
 
 const hall = [
   ` / \ / \ / \`,
@@ -9,9 +9,14 @@ const hall = [
   `   \ / \ / \ /`,
 ].join("\n")
 
+const tower: [u8] = embed "../maps/tower.txt"
+const readme: [u8] = embed "../README.md"
+
 fn with_tool(scene: fn()) {
   bad = hall.replace("+", "x")
-  scenarios.run(main, autostart: false, files: [("hall", hall.bytes), ("bad", bad.bytes)], scene)
+  latin1: [u8] = ['#', 0xE9]
+  files = [("hall", hall.bytes), ("bad", bad.bytes), ("latin1", latin1), ("maps/tower.txt", tower)]
+  scenarios.run(main, autostart: false, files: files, scene)
 }
 
 fn printed(text: Str) -> CommandResult { CommandResult { stdout: text } }
@@ -50,14 +55,70 @@ test "doors are opened and closed for one run" with scenarios {
   })
 }
 
+test "every command works every door that's named, and leaves the file alone" with scenarios {
+  command = each("view hall 0,0", "list hall 0,0", "look hall 0,0 2,0", "look hall 0,0 1,1")
+  with_tool(() => {
+    // The hall, as it is after both of its doors have been worked.
+    write_file("worked", hall.replace("'", "+").replace("+ . |", "' . |"))
+    expected = run_command(command.replace("hall", "worked"))
+    expect expected.exit_code == 0 and run_command(command) != expected
+
+    expect run_command("{command} --open 1,0,e --close 0,1,e") == expected
+    expect run_command("{command} --close 1,1,w --open 2,0,w --open 1,0,e --close 1,1,w")
+      == expected
+    expect read_file("hall") == hall
+  })
+}
+
+test "several doors are opened, or closed, in one run" with scenarios {
+  with_tool(() => {
+    write_file("open", hall.replace("+", "'"))
+    write_file("closed", hall.replace("'", "+"))
+    expect run_command("view closed 1,0 --open 1,0,e --open 0,1,e") == run_command("view open 1,0")
+    expect run_command("view open 1,0 --close 1,0,e --close 0,1,e")
+      == run_command("view closed 1,0")
+  })
+}
+
+test "a door can't be both opened and closed, by either name or in either order" with scenarios {
+  names = each(["1,0,e", "2,0,w"], ["0,1,e", "1,1,w"])
+  other = if names[0] == "1,0,e" { "0,1,e" } else { "1,0,e" }
+  opened = each(names)
+  closed = each(names)
+  refusal = refused(2, "the door at {closed} can't be both opened and closed")
+  with_tool(() => {
+    expect run_command("view hall 0,0 --open {opened} --close {closed}") == refusal
+    expect run_command("list hall 0,0 --close {closed} --open {opened}") == refusal
+    expect run_command("look hall 0,0 1,0 --open {other} --open {opened} --close {closed}")
+      == refusal
+    expect run_command("look hall 0,0 1,0 --close {other} --close {closed} --open {opened}")
+      == refusal
+  })
+}
+
+test "the commands in README.md print what it shows" with scenarios {
+  (_, some(rest)) = readme.utf8_lossy().cut_text("```\n$ ") else panic("it has a session")
+  session = rest.cut_text("```").0
+  runs = session.split_text("$ ").list()
+  expect runs.size == 3
+  with_tool(
+    () => for run in runs {
+      (command, some(output)) = run.cut('\n') else panic("a command ends its line")
+      expect run_command(command.trim_prefix("tmp/main ")) == printed(output)
+    }
+  )
+}
+
 test "mistakes are reported, each with its exit code" with scenarios {
   with_tool(() => {
     expect run_command("view bad 0,0")
       == refused(1, "line 2, column 9: expected | for a wall, + or ' for a door, or a space")
     expect run_command("view gone 0,0") == refused(2, "\"gone\": no such file or folder")
+    expect run_command("view latin1 0,0") == refused(2, "\"latin1\": it isn't UTF-8 text")
     expect run_command("view hall 3,0") == refused(2, "cell 3,0 isn't on the map")
     expect run_command("look hall 0,0 0,2") == refused(2, "cell 0,2 isn't on the map")
     expect run_command("list hall 0,0 --open 0,0,e") == refused(2, "there's no door at 0,0,e")
+    expect run_command("list hall 0,0 --close 0,0,w") == refused(2, "there's no door at 0,0,w")
     expect run_command("list hall 0,0 --open 1,0,e --close 2,0,w")
       == refused(2, "the door at 2,0,w can't be both opened and closed")
     expect run_command("view hall middle").exit_code == 2
