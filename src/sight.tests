@@ -127,6 +127,51 @@ test "turning or mirroring the map changes no answer" (
   expect answers[0] == answers[1]
 }
 
+// Where a cell ends up when the way to it from 0,0 is turned or mirrored, and begins at `start`.
+fn Symmetry.moved(self, cell: Cell, start: Cell) -> Cell {
+  var at = start
+  for row in 0..cell.row {
+    at = at.neighbor(@side(if row % 2 == 0 { :se } else { :sw }))
+  }
+
+  for _ in 0..cell.column { at = at.neighbor(@side(:e)) }
+  at
+}
+
+// Copies a whole map, its rim included, turned or mirrored onto one that's large enough to hold it
+// any way round. The view from the viewer's new place has to be the old view, moved.
+fn check_symmetry(map: Board, viewer: Cell, symmetry: Symmetry, is_on_odd_row: Bool) {
+  span = 2 * (map.columns + map.rows)
+  start = Cell(span, if is_on_odd_row { span + 1 } else { span })
+  var image = Board(2 * span + 1, 2 * span + 1)
+  for cell in cells_of(map) {
+    for side in Side.all {
+      edge = symmetry.moved(cell, start).edge(symmetry.side(side))
+      image.place(edge, map.barrier(cell.edge(side)))
+    }
+  }
+
+  expected = view(map, viewer).map((cell, cover) => (symmetry.moved(cell, start), cover))
+  expect view(image, symmetry.moved(viewer, start)) == Map.of_pairs(expected)
+}
+
+test "turning or mirroring a whole map moves its views with it" (
+  plan: Plan,
+  column: u8,
+  row: u8,
+  symmetry: Symmetry,
+  is_on_odd_row: Bool,
+) {
+  viewer = Cell(column % plan.columns, row % plan.rows)
+  check_symmetry(plan.build(), viewer, symmetry, is_on_odd_row)
+}
+
+test "long lines get the same answers in all twelve orientations" {
+  symmetry = Symmetry { turns: each(0..6), is_mirrored: each(false, true) }
+  map = scatter(24, 20, clutter: 3, seed: 1)
+  check_symmetry(map, each(Cell(0, 0), Cell(13, 11)), symmetry, is_on_odd_row: true)
+}
+
 test "a view lists the cells that the model sees, in order" (plan: Plan, column: u8, row: u8) {
   map = plan.build()
   walls = model.walls_of(map)
