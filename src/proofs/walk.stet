@@ -256,3 +256,56 @@ proof fn stays_in_rooms(map: Board, cell: Cell, side: Side, next: Cell) {
     if is_sealed(map, room) { room.has(cell) == room.has(next) }
   }
 }
+
+// The rest lets a proof in another module follow a ray, one cell at a time.
+
+// The ray gets as far as this cell of the map without crossing anything that's shut.
+pub spec fn reaches(map: Board, ray: Ray, cell: Cell) -> Bool {
+  map.has(cell)
+    and (cell == ray.to or passes_through(ray, cell))
+    and 0 <= progress(ray, cell) <= progress(ray, ray.to)
+    and is_clear_up_to(map, ray, cell)
+}
+
+// The side by which the ray leaves a cell that it passes through.
+pub spec fn way_out(ray: Ray, cell: Cell) -> Side {
+  opaque
+
+  claim if passes_through(ray, cell) { is_exit(course(ray), drift(ray, cell), result) }
+
+  d = course(ray)
+  center = drift(ray, cell)
+  if is_exit(d, center, :e) { return :e }
+  if is_exit(d, center, :se) { return :se }
+  if is_exit(d, center, :sw) { return :sw }
+  if is_exit(d, center, :w) { return :w }
+  if is_exit(d, center, :nw) { :nw } else { :ne }
+}
+
+pub proof fn sets_out(map: Board, ray: Ray) {
+  require map.has(ray.from)
+
+  claim reaches(map, ray, ray.from)
+
+  starts_and_ends_inside(ray)
+}
+
+pub proof fn goes_on(map: Board, ray: Ray, cell: Cell, side: Side, next: Cell) {
+  require reaches(map, ray, cell) and cell != ray.to
+  require side == way_out(ray, cell) and next == cell.neighbor(side)
+
+  claim crosses(ray, Edge { cell, side })
+  claim progress(ray, cell) < progress(ray, next) <= progress(ray, ray.to)
+  claim if not map.barrier(Edge { cell, side }).blocks_sight { reaches(map, ray, next) }
+
+  prove is_step(cell, side, next)
+
+  steps_on(ray, cell, side, next)
+  if not map.barrier(Edge { cell, side }).blocks_sight { stays_clear(map, ray, cell, side, next) }
+}
+
+pub proof fn arrives(map: Board, ray: Ray) {
+  require reaches(map, ray, ray.to)
+
+  claim crosses_nothing(map, ray)
+}
