@@ -59,6 +59,9 @@ pub fn Board.is_inner(self, edge: Edge) -> Bool {
 
 // The rim and everything beyond it is wall.
 pub fn Board.barrier(self, edge: Edge) -> Barrier {
+  claim if not @is_inner(edge) { result == :wall }
+  claim never panics
+
   if not @is_inner(edge) { return :wall }
   here = edge.cell
   there = here.neighbor(edge.side)
@@ -76,6 +79,7 @@ pub fn Board.barrier(self, edge: Edge) -> Barrier {
 pub fn Board.place(edit self, edge: Edge, barrier: Barrier) {
   claim succeeds == (old self).is_inner(edge)
   claim if succeeds { @differs_only_at(old self, edge, barrier) } else { identical(self, old self) }
+  claim never panics
 
   if not @has(edge.cell) { fail Problem.off_map(edge.cell) }
   if not @is_inner(edge) { fail Problem.on_rim(edge) }
@@ -97,6 +101,7 @@ pub fn Board.set_door(edit self, edge: Edge, is_open: Bool) {
 
   claim succeeds == ((old self).barrier(edge) is :closed_door | :open_door)
   claim if succeeds { @differs_only_at(old self, edge, door) } else { identical(self, old self) }
+  claim never panics
 
   if @barrier(edge) is not :closed_door | :open_door { fail Problem.no_door(edge) }
   @place(edge, if is_open { :open_door } else { :closed_door })

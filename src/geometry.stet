@@ -1,7 +1,7 @@
 // What it means for a ray to cross an edge. The claims are stated in these terms, which say nothing
 // of walking from cell to cell. None of this runs, and its arithmetic is exact.
 import ./board { Board }
-import ./hex { Cell, Edge, Point, Side, corner, counterclockwise, step }
+import ./hex { Cell, Edge, Point, Side, clockwise, corner, counterclockwise, opposite, step }
 import ./ray { Ray }
 
 // A `Point` whose numbers have no limit.
@@ -29,6 +29,37 @@ pub spec fn reach(direction: Vector) -> Int {
     across(direction, 0, 2).abs(),
     max(across(direction, 1, 1).abs(), across(direction, 1, -1).abs()),
   )
+}
+
+// The square of a distance, in units of y.
+pub spec fn squared_length(x: Int, y: Int) -> Int { along(Vector { x, y }, x, y) }
+
+// The code and the claims share hex.stet's tables, so a slip there would change both. This holds
+// the tables to what they stand for.
+pub proof fn cells_are_regular_hexagons(side: Side) {
+  spec start = corner(counterclockwise(side))
+  spec end = corner(side)
+
+  // Each side makes an equilateral triangle with the center, and they run clockwise from the east.
+  claim squared_length(start.x, start.y) == 4 and squared_length(end.x, end.y) == 4
+  claim squared_length(end.x - start.x, end.y - start.y) == 4
+  claim across(Vector { x: start.x, y: start.y }, end.x, end.y) > 0
+  claim clockwise(counterclockwise(side)) == side and step(:e).x > 0 and step(:e).y == 0
+
+  // The neighbor is the cell's mirror image in that side, which is its own opposite side.
+  claim step(side).x == start.x + end.x and step(side).y == start.y + end.y
+  claim step(opposite(side)).x == -step(side).x and step(opposite(side)).y == -step(side).y
+}
+
+// `reach` names only three corners, but it speaks for all six.
+pub proof fn reach_is_the_outermost_corner(direction: Vector) {
+  claim every side: Side {
+    across(direction, corner(side).x, corner(side).y) <= reach(direction)
+  }
+
+  claim any side: Side {
+    across(direction, corner(side).x, corner(side).y) == reach(direction)
+  }
 }
 
 pub spec fn course(ray: Ray) -> Vector { way(ray.from, ray.to) }

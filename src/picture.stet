@@ -81,6 +81,9 @@ pub fn draw(map: Board) -> Text { draw_marked(map, _ => '.') }
 
 // Reads a picture. Blank lines, and lines that begin with #, are skipped.
 pub fn parse(text: Str) -> Board {
+  claim never panics
+  claim terminates
+
   var lines = List<(Int, Str)>()
   for index, line in text.trim_prefix("\u{FEFF}").lines() {
     if not line.is_blank() and not line.starts_with("#") {
