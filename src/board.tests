@@ -51,3 +51,15 @@ test "only a door can be opened or closed" {
   expect board.set_door(edge, is_open: each(true, false)) fails :no_door(_)
   expect board == before
 }
+
+test "a refusal names the cell or the edge that's at fault" {
+  var board = Board(2, 1)
+  rim = Cell(1, 0).edge(:e)
+  expect board.place(rim, :open_door) fails :on_rim(Edge {
+    cell: Cell { column: 1, row: 0 },
+    side: :e,
+  })
+
+  expect board.place(rim.flipped(), :open_door) fails :off_map(Cell { column: 2, row: 0 })
+  expect "{Problem.on_rim(rim)}" == "edge 1,0,e is on the map's rim, which is always a wall"
+}

@@ -1,4 +1,4 @@
-import ./boards { Plan }
+import ./boards { Plan, cells_of }
 
 const sample = [
   ` / \ / \ / \`,
@@ -54,4 +54,43 @@ test "a damaged picture is refused, or else means just what it shows" (position:
   text = bytes.utf8() else return
   map = parse(text) catch _ { return }
   expect draw(map) == text + "\n"
+}
+
+// The rim is drawn differently at each corner, and below an odd or an even row.
+test "one changed character is accepted just where it names another barrier" {
+  map = Board(each(1, 2, 3), each(1, 2, 3))
+
+  // The spaces reach two characters past the end of the longest line.
+  lines = draw(map).lines().map(line => line.pad_end(4 * map.columns + 5))
+  var readable = Map.of_pairs([(draw(map), map)])
+  for cell in cells_of(map) {
+    for side in Side.all.filter(side => map.is_inner(cell.edge(side))) {
+      for barrier in Barrier.all {
+        var changed = map
+        changed.place(cell.edge(side), barrier)
+        readable[draw(changed)] = changed
+      }
+    }
+  }
+
+  for index, line in lines {
+    for at in 0..line.size {
+      for char in ` .|/\+'@`.chars {
+        var damaged = copy lines
+        damaged[index] = "{line[..at]}{char}{line[at + 1..]}"
+        text = damaged.map(kept => "{kept.trim_end()}\n").join("")
+        if readable.get(text) is some(expected) {
+          expect parse(text) == expected
+        } else {
+          expect parse(text) fails BadMap(_)
+        }
+      }
+    }
+  }
+}
+
+test "a map that's unfinished or too large is told what a map needs" {
+  expect error_in(sample.lines()[..each(0, 1, 2, 4)].join("\n"))
+    == "a map needs a row of cells, and a line of edges above and below each row"
+  expect "{BadMap.too_large}" == "a map can't have more than 100,000,000 rows or columns"
 }
