@@ -94,3 +94,12 @@ test "a map that's unfinished or too large is told what a map needs" {
     == "a map needs a row of cells, and a line of edges above and below each row"
   expect "{BadMap.too_large}" == "a map can't have more than 100,000,000 rows or columns"
 }
+
+test "a line of spaces is blank, but a # makes a comment only at the start of a line" {
+  expect parse(sample.replace("\n", "\n \t \n")) == parse(sample)
+  expect error_in(sample + " # The south wall") == "line 5, column 16: expected a space"
+}
+
+test "a first line that's too narrow for a cell is short, and not too large" {
+  expect parse(" /\n| . |\n \\ /") fails :short_line(1)
+}
