@@ -45,8 +45,6 @@ pub proof fn distant_walls_give_no_cover(map: Board, a: Cell, b: Cell) {
   prove every lane: Lane { is_open(map, a, b, lane) } by {
     crosses_open_ground(map, Ray { from: a, to: b, lane, lean: :left }, 1)
   }
-
-  prove blocked_within(map, a, b, 3) == 0 by { unfold blocked_within(map, a, b, 3) 4 }
 }
 
 pub proof fn all_of_an_empty_map_is_in_view(map: Board, viewer: Cell, cell: Cell) {
@@ -59,8 +57,6 @@ pub proof fn all_of_an_empty_map_is_in_view(map: Board, viewer: Cell, cell: Cell
   claim view(map, viewer).has(cell)
 
   crosses_open_ground(map, Ray { from: viewer, to: cell, lane: 0, lean: inward(viewer, cell) }, 0)
-  prove is_open(map, viewer, cell, 0)
-  prove cover_of(map, viewer, cell) is not none
 }
 
 pub proof fn a_cell_sees_itself(map: Board, cell: Cell) {
@@ -70,7 +66,6 @@ pub proof fn a_cell_sees_itself(map: Board, cell: Cell) {
   claim view(map, cell).get(cell) == :exposed
 
   prove every lane: Lane { is_open(map, cell, cell, lane) }
-  prove blocked_within(map, cell, cell, 3) == 0 by { unfold blocked_within(map, cell, cell, 3) 4 }
 }
 
 // Only the edge between two neighbors matters, whatever stands around them.
@@ -93,9 +88,5 @@ pub proof fn neighbors_see_each_other(map: Board, cell: Cell, side: Side) {
     if lane == 0 {
       one_step(map, Ray { from: cell, to: next, lane, lean: :left }, side)
     }
-  }
-
-  if not is_shut(map, Edge { cell, side }) {
-    prove blocked_within(map, cell, next, 3) == 0 by { unfold blocked_within(map, cell, next, 3) 4 }
   }
 }

@@ -56,12 +56,6 @@ proof fn stays_nearby(d: Vector, x: Int, y: Int) {
   mirrored = Vector { x: d.x.abs(), y: d.y.abs() }
   east = if d.x < 0 { -x } else { x }
   south = if d.y < 0 { -y } else { y }
-  prove reach(mirrored) == reach(d)
-  prove across(mirrored, east, south).abs() == across(d, x, y).abs()
-  prove along(mirrored, east, south) == along(d, x, y)
-  prove along(mirrored, mirrored.x - east, mirrored.y - south)
-    == along(d, d.x, d.y) - along(d, x, y)
-  prove across(mirrored, mirrored.x - east, mirrored.y - south) == -across(mirrored, east, south)
   starts_nearby(mirrored, east, south)
   starts_nearby(mirrored, mirrored.x - east, mirrored.y - south)
 }
@@ -78,7 +72,6 @@ proof fn meets_only_nearby_cells(ray: Ray, cell: Cell, margin: Int) {
   claim is_between(ray.from, ray.to, cell, margin)
 
   center = way(ray.from, cell)
-  prove 2 * across(course(ray), center.x, center.y).abs() <= 3 * reach(course(ray))
   stays_nearby(course(ray), center.x, center.y)
 }
 

@@ -17,10 +17,6 @@ proof fn inverse_carries_back(symmetry: Symmetry, from: Vector, to: Vector) {
   claim carries(inverse(symmetry), to, from) == carries(symmetry, from, to)
 }
 
-proof fn inverse_turns_back(symmetry: Symmetry, side: Side) {
-  claim turned(symmetry, turned(inverse(symmetry), side)) == side
-}
-
 proof fn keeps_measures(symmetry: Symmetry, d: Vector, new_d: Vector, v: Vector, new_v: Vector) {
   require carries(symmetry, d, new_d) and carries(symmetry, v, new_v)
 
@@ -123,7 +119,6 @@ proof fn follows(
   } else {
     new_side = way_out(image, new_cell)
     side = turned(inverse(symmetry), new_side)
-    inverse_turns_back(symmetry, new_side)
     goes_on(other, image, new_cell, new_side, new_cell.neighbor(new_side))
     keeps_crossings(symmetry, ray, Edge { cell, side }, image, Edge {
       cell: new_cell,
@@ -140,34 +135,6 @@ proof fn follows(
   }
 }
 
-proof fn coincide_both_ways(
-  one: Board,
-  pin: Cell,
-  other: Board,
-  other_pin: Cell,
-  symmetry: Symmetry,
-) {
-  require coincide(one, pin, other, other_pin, symmetry)
-
-  claim coincide(other, other_pin, one, pin, inverse(symmetry))
-
-  prove every image: Cell {
-    every cell: Cell {
-      every side: Side {
-        if other.has(image)
-            and one.has(cell)
-            and carries(inverse(symmetry), way(other_pin, image), way(pin, cell)) {
-          is_shut(other, Edge { cell: image, side })
-            == is_shut(one, Edge { cell, side: turned(inverse(symmetry), side) })
-        }
-      }
-    }
-  } by {
-    inverse_carries_back(symmetry, way(pin, cell), way(other_pin, image))
-    inverse_turns_back(symmetry, side)
-  }
-}
-
 proof fn rays_turn(symmetry: Symmetry, one: Board, ray: Ray, other: Board, image: Ray) {
   require one.has(ray.from) and other.has(image.from)
   require coincide(one, ray.from, other, image.from, symmetry) and carries_ray(symmetry, ray, image)
@@ -178,9 +145,7 @@ proof fn rays_turn(symmetry: Symmetry, one: Board, ray: Ray, other: Board, image
     sets_out(other, image)
     follows(symmetry, one, ray, ray.from, other, image, image.from)
   } else if crosses_nothing(other, image) {
-    coincide_both_ways(one, ray.from, other, image.from, symmetry)
     inverse_carries_back(symmetry, course(ray), course(image))
-    sets_out(one, ray)
     follows(inverse(symmetry), other, image, image.from, one, ray, ray.from)
   }
 }

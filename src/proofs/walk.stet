@@ -298,8 +298,6 @@ pub proof fn goes_on(map: Board, ray: Ray, cell: Cell, side: Side, next: Cell) {
   claim progress(ray, cell) < progress(ray, next) <= progress(ray, ray.to)
   claim if not map.barrier(Edge { cell, side }).blocks_sight { reaches(map, ray, next) }
 
-  prove is_step(cell, side, next)
-
   steps_on(ray, cell, side, next)
   if not map.barrier(Edge { cell, side }).blocks_sight { stays_clear(map, ray, cell, side, next) }
 }
