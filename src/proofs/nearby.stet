@@ -56,6 +56,11 @@ proof fn stays_nearby(d: Vector, x: Int, y: Int) {
   mirrored = Vector { x: d.x.abs(), y: d.y.abs() }
   east = if d.x < 0 { -x } else { x }
   south = if d.y < 0 { -y } else { y }
+
+  // A mirror changes no distance along the line or across it.
+  prove along(mirrored, east, south) == along(d, x, y)
+  prove across(mirrored, east, south).abs() == across(d, x, y).abs()
+
   starts_nearby(mirrored, east, south)
   starts_nearby(mirrored, mirrored.x - east, mirrored.y - south)
 }

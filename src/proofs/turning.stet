@@ -98,6 +98,8 @@ proof fn keeps_crossings(symmetry: Symmetry, ray: Ray, edge: Edge, image: Ray, n
   keeps_measures(symmetry, d, new_d, vector(step(edge.side)), vector(step(new_edge.side)))
 }
 
+// The image has come as far as `new_cell`, which lies on `cell`. Its next edge is the image of one
+// that the clear ray crosses, so that's open too, and both next cells are on their maps.
 proof fn follows(
   symmetry: Symmetry,
   one: Board,
@@ -146,6 +148,9 @@ proof fn rays_turn(symmetry: Symmetry, one: Board, ray: Ray, other: Board, image
     follows(symmetry, one, ray, ray.from, other, image, image.from)
   } else if crosses_nothing(other, image) {
     inverse_carries_back(symmetry, course(ray), course(image))
+
+    // The same walk, with the two maps in each other's places.
+    sets_out(one, ray)
     follows(inverse(symmetry), other, image, image.from, one, ray, ray.from)
   }
 }
