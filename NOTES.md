@@ -23,3 +23,4 @@
 - Opening a door that's open, or closing one that's closed, is no mistake. Asking the command to both
   open and close the same door is refused.
 - Above a drawing, only the last three digits of each column's number are shown.
+- A map file that isn't UTF-8 counts as a file that can't be read, and not as a mistake in the map.

@@ -102,19 +102,36 @@ takes about 0.03 s for 100 by 100 cells, and 25 s for 1,000 by 1,000.
 
 ## What's proved, and what's tested
 
-Proved, for every map and every pair of cells on it (src/laws.stet, src/sight.stet, src/board.stet):
+Proved, for every map and every pair of cells on it:
 
-- Both directions give the same sight and the same cover.
+- Both directions give the same sight and the same cover (src/laws.stet).
 - Nobody sees into or out of a sealed room, whatever its shape.
-- Sight and cover are exactly what the rules above say, as src/rules.stet and src/geometry.stet write
-  them down. The calls always end, never overflow or panic, and refuse only cells that are off the map.
 - A closed door acts as a wall, and an open one as nothing. Building a wall or closing a door never
-  reveals a cell or takes cover away. Changing one edge changes no other.
-- A view has just the visible cells, each with its cover.
+  reveals a cell or takes cover away.
+- Turning, mirroring or moving a map changes no answer (src/symmetry.stet). A turned map is no
+  rectangle, so this is about its copy on another map, with walls where its rim was.
+- All of an empty map is in view (src/open_ground.stet). On any map, two cells see each other if no
+  wall or closed door stands inside the rectangle of rows and columns that they span. They have no
+  cover if that still holds when it's one cell wider all round, with the rim counted as a wall.
+- A cell sees itself, with no cover. Two neighbors are hidden if the edge between them has a wall or a
+  closed door, and otherwise see each other with no cover.
+- Sight and cover are exactly what the rules above say, as src/rules.stet and src/geometry.stet write
+  them down, on cells that are regular hexagons (src/sight.stet). A view has just the visible cells,
+  each with its cover. Given enough memory, these calls always end, never overflow or panic, and
+  refuse only cells that are off the map.
+- Changing one edge changes no other, and a change that's refused changes nothing (src/board.stet).
+  The rim is always a wall.
+- Changing an edge or reading a map never panics, whatever the edge or the text.
 
-Only tested:
+The proofs stop at the library's calls. These are only tested:
 
-- That those definitions, and the tables of corners and neighbors that they share with the code,
-  describe real hexagons. The tests compare the answers with a separate model that intersects segments.
-- That turning or mirroring a map changes no answer, and that all of an empty map is in view.
-- Reading and drawing maps, the order of a view, and the command.
+- That `crosses`, in src/geometry.stet, is what it means for a line to cross an edge, and that the
+  lines for cover lie where the rules put them. The tests compare the answers with a separate model
+  that intersects segments, on maps of up to 30 by 30 cells.
+- That a map is read as it's drawn, and that any other text is refused.
+- The order of a view, and which `Problem` a refusal names.
+- All of the command: its drawing, which is compared with a separate model, its lists, doors,
+  messages and exit codes, and the session shown above.
+
+Checked at run time: `Board(columns, rows)` panics unless both are from 1 to 100 million. A cell's own
+arithmetic, such as `neighbor`, panics if it overflows, which takes a cell far off any map.
