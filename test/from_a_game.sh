@@ -1,0 +1,14 @@
+#!/bin/sh
+# Adds the library to a new project, as a game's author would, and runs README.md's example there.
+# It starts in an empty folder.
+set -eu
+
+library=$(cd "$(dirname "$0")/.." && pwd)
+
+stet new game tool empty
+cd game
+stet add "$library" games/hexsight
+
+sed -n '/^```stet$/,/^```$/p' "$library/README.md" | grep -v '^```' > src/example.tests
+stet test src/example.tests > verdict 2>&1 || { cat verdict; exit 1; }
+grep -q '1 test passed' verdict
