@@ -1,12 +1,14 @@
 // The command: loads a map, works its doors, and prints what can be seen.
+//
+// It imports the library by name, so it can use only what a game can.
 import cli
+import hexsight
+import hexsight/board { Board }
+import hexsight/hex { Cell, Edge }
+import hexsight/picture
 import io
 import system
-import ./board { Board }
-import ./hex { Cell, Edge }
-import ./picture
 import ./report
-import ./sight
 
 // Works out sight and cover on a map of hexagons. A cell is COLUMN,ROW, counted from 0,0 at the top
 // left. A door is a cell and its side (e, se, sw, w, nw or ne), as in 3,2,se.
@@ -41,7 +43,7 @@ fn answer(command: Command) -> Text {
     :view(file, viewer, doors) => report.drawing(load(file, doors), viewer)
     :list(file, viewer, doors) => report.listing(load(file, doors), viewer)
     :look(file, viewer, target, doors) =>
-      report.verdict(sight.look(load(file, doors), viewer, target))
+      report.verdict(hexsight.look(load(file, doors), viewer, target))
   }
 }
 

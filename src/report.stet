@@ -1,8 +1,8 @@
 // What the command prints.
-import ./board { Board }
-import ./hex { Cell }
-import ./picture
-import ./sight { Cover, Sight }
+import hexsight { Cover, Sight }
+import hexsight/board { Board }
+import hexsight/hex { Cell }
+import hexsight/picture
 
 const legend = "@ viewer   . exposed   1 light, 2 medium, 3 heavy cover   blank: hidden"
 
@@ -16,7 +16,7 @@ table mark(cover: Cover?) -> Char {
 
 // The map, with a mark in each visible cell, and numbers for its columns and rows.
 pub fn drawing(map: Board, viewer: Cell) -> Text {
-  seen = sight.view(map, viewer)
+  seen = hexsight.view(map, viewer)
   marked = picture.draw_marked(map, cell => if cell == viewer { '@' } else { mark(seen.get(cell)) })
   margin = "{map.rows - 1}".size
 
@@ -36,7 +36,7 @@ pub fn drawing(map: Board, viewer: Cell) -> Text {
 // A line for each visible cell.
 pub fn listing(map: Board, viewer: Cell) -> Text {
   var text = ""
-  for cell, cover in sight.view(map, viewer) { text.add("{cell} {cover.name}\n") }
+  for cell, cover in hexsight.view(map, viewer) { text.add("{cell} {cover.name}\n") }
   text
 }
 
