@@ -75,23 +75,24 @@ closed door (`+`) or an open one (`'`). The rim is always a wall.
 
 ## The library
 
-From a module in src/:
+Add it to your project with `stet add DIR games/hexsight`, where DIR is this folder. You can then
+import the four modules at its top: hexsight.stet, board.stet, hex.stet and picture.stet.
 
 ```stet
-import ./hex { Cell }
-import ./board { Board }
-import ./sight
+import games/hexsight
+import games/hexsight/board { Board }
+import games/hexsight/hex { Cell }
 
 test "a guard behind a door" {
   var map = Board(8, 5)  // Or picture.parse(text).
   door = Cell(3, 2).edge(:e)
   map.place(door, :closed_door)
-  expect sight.look(map, Cell(1, 2), Cell(6, 2)) == :hidden
+  expect hexsight.look(map, Cell(1, 2), Cell(6, 2)) == :hidden
 
   map.set_door(door, is_open: true)
-  expect sight.look(map, Cell(1, 2), Cell(6, 2)) == :visible(:exposed)
-  expect sight.can_see(map, Cell(6, 2), Cell(1, 2))
-  expect sight.view(map, Cell(1, 2)).get(Cell(6, 2)) == :exposed
+  expect hexsight.look(map, Cell(1, 2), Cell(6, 2)) == :visible(:exposed)
+  expect hexsight.can_see(map, Cell(6, 2), Cell(1, 2))
+  expect hexsight.view(map, Cell(1, 2)).get(Cell(6, 2)) == :exposed
 }
 ```
 
@@ -116,10 +117,10 @@ Proved, for every map and every pair of cells on it:
 - A cell sees itself, with no cover. Two neighbors are hidden if the edge between them has a wall or a
   closed door, and otherwise see each other with no cover.
 - Sight and cover are exactly what the rules above say, as src/rules.stet and src/geometry.stet write
-  them down, on cells that are regular hexagons (src/sight.stet). A view has just the visible cells,
+  them down, on cells that are regular hexagons (hexsight.stet). A view has just the visible cells,
   each with its cover. Given enough memory, these calls always end, never overflow or panic, and
   refuse only cells that are off the map.
-- Changing one edge changes no other, and a change that's refused changes nothing (src/board.stet).
+- Changing one edge changes no other, and a change that's refused changes nothing (board.stet).
   The rim is always a wall.
 - Changing an edge or reading a map never panics, whatever the edge or the text.
 

@@ -1,7 +1,7 @@
 // Generated boards for the other tests.
 import random
-import ./board { Barrier, Board }
-import ./hex { Cell, Side }
+import ../board { Barrier, Board }
+import ../hex { Cell, Side }
 
 type Length = Int where 1 <= it <= 7
 type Percent = Int where 0 <= it <= 50

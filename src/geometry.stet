@@ -1,7 +1,7 @@
 // What it means for a ray to cross an edge. The claims are stated in these terms, which say nothing
 // of walking from cell to cell. None of this runs, and its arithmetic is exact.
-import ./board { Board }
-import ./hex { Cell, Edge, Point, Side, clockwise, corner, counterclockwise, opposite, step }
+import ../board { Board }
+import ../hex { Cell, Edge, Point, Side, clockwise, corner, counterclockwise, opposite, step }
 import ./ray { Ray }
 
 // A `Point` whose numbers have no limit.

@@ -1,12 +1,12 @@
 // What a player relies on, stated about the library's own calls.
-import ./board { Board }
+import ../board { Board }
 import ./geometry {
   course, crosses, crosses_nothing, is_right_of, is_sealed, is_shut, progress, reach,
 }
-import ./hex { Cell, Edge, Point }
+import ../hex { Cell, Edge, Point }
 import ./ray { Lane, Ray }
 import ./rules { blocked_within, is_open }
-import ./sight { Sight, can_see, look }
+import ../hexsight { Sight, can_see, look }
 
 pub proof fn both_directions_agree(map: Board, a: Cell, b: Cell) {
   require map.has(a) and map.has(b)

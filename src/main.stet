@@ -3,11 +3,11 @@
 // It imports the library by name, so it can use only what a game can.
 import cli
 import hexsight
+import io
+import system
 import hexsight/board { Board }
 import hexsight/hex { Cell, Edge }
 import hexsight/picture
-import io
-import system
 import ./report
 
 // Works out sight and cover on a map of hexagons. A cell is COLUMN,ROW, counted from 0,0 at the top

@@ -1,9 +1,9 @@
 // A slow model of the rules in README.md. It treats lines and walls as segments and intersects each
 // line with every wall, and shares no geometry with the library.
-import ./board { Board }
+import ../board { Board }
 import ./boards { cells_of }
-import ./hex { Cell, Side }
-import ./sight { Cover, Sight }
+import ../hex { Cell, Side }
+import ../hexsight { Cover, Sight }
 
 // Everything is drawn so large that a line can really be moved by a hair.
 const scale = 600_000

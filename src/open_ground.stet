@@ -2,14 +2,14 @@
 // that hides too much even if the code followed it. None of this runs.
 part proofs/nearby
 
-import ./board { Board }
+import ../board { Board }
 import ./geometry {
   Vector, across, along, course, crosses, crosses_nothing, is_shut, progress, reach, way,
 }
-import ./hex { Cell, Edge, Side, step }
+import ../hex { Cell, Edge, Side, step }
 import ./ray { Lane, Lean, Ray }
 import ./rules { blocked_within, cover_of, is_open }
-import ./sight { can_see, look, view }
+import ../hexsight { can_see, look, view }
 
 // The cell is in the rectangle that has `a` and `b` at its corners, or within `margin` of it.
 pub spec fn is_between(a: Cell, b: Cell, cell: Cell, margin: Int) -> Bool {

@@ -4,12 +4,12 @@
 // So it always leaves a cell across exactly one edge, and there are no ties to break.
 part proofs/walk
 
-import ./board { Board }
+import ../board { Board }
 import ./geometry {
   Vector, across, along, course, crosses, crosses_nothing, is_right_of, is_sealed, progress, reach,
   way,
 }
-import ./hex { Cell, Edge, Point, Side, clockwise, corner, counterclockwise, opposite, step }
+import ../hex { Cell, Edge, Point, Side, clockwise, corner, counterclockwise, opposite, step }
 
 // Which of seven parallel lines to follow. 0 joins the cells' centers, and 1, 2 and 3 lie to its
 // right by that many sixths of the way to a cell's outermost corner. The others lie to its left.

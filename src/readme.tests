@@ -1,4 +1,4 @@
-// The example in README.md.
+// The example in README.md. test/from_a_game.sh runs it from another project.
 import hexsight
 import hexsight/board { Board }
 import hexsight/hex { Cell }

@@ -1,6 +1,6 @@
-import ./board { Barrier }
+import ../board { Barrier }
 import ./boards { Plan, cells_of, scatter }
-import ./hex { Side }
+import ../hex { Side }
 import ./model
 
 // Where each side of a cell is drawn: lines down and characters across from the cell's own mark.

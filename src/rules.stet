@@ -1,9 +1,9 @@
 // What the answers have to be, in the words of README.md. None of this runs.
-import ./board { Board }
+import ../board { Board }
 import ./geometry { crosses_nothing }
-import ./hex { Cell }
+import ../hex { Cell }
 import ./ray { Lane, Ray }
-import ./sight { Cover, Sight }
+import ../hexsight { Cover, Sight }
 
 // The rule for grazing: a lane is open if a ray gets through a hair to one side of it or the other.
 pub spec fn is_open(map: Board, from: Cell, to: Cell, lane: Lane) -> Bool {

@@ -2,15 +2,15 @@
 // of this runs.
 part proofs/turning
 
-import ./board { Board }
+import ../board { Board }
 import ./geometry {
   Vector, across, along, course, crosses, crosses_nothing, is_right_of, is_shut, progress, reach,
   way,
 }
-import ./hex { Cell, Edge, Point, Side, clockwise, corner, counterclockwise, opposite, step }
+import ../hex { Cell, Edge, Point, Side, clockwise, corner, counterclockwise, opposite, step }
 import ./ray { Lane, Ray, arrives, goes_on, reaches, sets_out, way_out }
 import ./rules { blocked_within, is_open }
-import ./sight { can_see, look }
+import ../hexsight { can_see, look }
 
 // One of the twelve ways to lay a hexagon on itself. `east` is where its east side ends up.
 pub data Symmetry { east: Side, is_mirrored: Bool }

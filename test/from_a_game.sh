@@ -10,5 +10,5 @@ cd game
 stet add "$library" games/hexsight
 
 sed -n '/^```stet$/,/^```$/p' "$library/README.md" | grep -v '^```' > src/example.tests
-stet test src/example.tests > verdict 2>&1 || { cat verdict; exit 1; }
-grep -q '1 test passed' verdict
+grep -q '^test ' src/example.tests
+stet test src/example.tests

@@ -1,6 +1,6 @@
-import ./boards { Plan, cells_of, scatter }
+import ./src/boards { Plan, cells_of, scatter }
 import ./hex { Edge, Side }
-import ./model
+import ./src/model
 
 // A map of 9 by 9 cells, with walls on the edges that are listed.
 fn walled(edges: Str) -> Board {

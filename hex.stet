@@ -2,6 +2,7 @@
 //
 // Hexagons have a corner at the top, and each odd row lies half a cell to the east of the even
 // ones.
+pub module
 
 // Columns count eastward and rows count southward, both from 0. A cell is written as COLUMN,ROW.
 pub data Cell { column: Int, row: Int }

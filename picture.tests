@@ -1,4 +1,4 @@
-import ./boards { Plan, cells_of }
+import ./src/boards { Plan, cells_of }
 
 const sample = [
   ` / \ / \ / \`,

@@ -5,6 +5,8 @@
 //    \     + \ / \
 //     | . ' .   . |
 //      \ / \ / \ /
+pub module
+
 import ./board { Barrier, Board, Extent }
 import ./hex { Cell, Edge, Side }
 
@@ -80,7 +82,7 @@ pub fn draw_marked(map: Board, mark: fn(Cell) -> Char) -> Text {
 pub fn draw(map: Board) -> Text { draw_marked(map, _ => '.') }
 
 // Reads a picture. Blank lines, and lines that begin with #, are skipped.
-pub fn parse(text: Str) -> Board {
+pub fn parse(text: Str) -> Board fails BadMap {
   claim never panics
   claim terminates
 

@@ -1,4 +1,6 @@
 // A map: a rectangle of cells, with walls and doors along their edges.
+pub module
+
 import ./hex { Cell, Edge }
 
 // Lines are worked out exactly in 64 bits, and this keeps their products in range.
@@ -76,7 +78,7 @@ pub fn Board.barrier(self, edge: Edge) -> Barrier {
 }
 
 // Replaces what stands on an edge between two cells of the map.
-pub fn Board.place(edit self, edge: Edge, barrier: Barrier) {
+pub fn Board.place(edit self, edge: Edge, barrier: Barrier) fails Problem {
   claim succeeds == (old self).is_inner(edge)
   claim if succeeds { @differs_only_at(old self, edge, barrier) } else { identical(self, old self) }
   claim never panics
@@ -96,7 +98,7 @@ pub fn Board.place(edit self, edge: Edge, barrier: Barrier) {
 }
 
 // Opens or closes the door on an edge. It may be that way already.
-pub fn Board.set_door(edit self, edge: Edge, is_open: Bool) {
+pub fn Board.set_door(edit self, edge: Edge, is_open: Bool) fails Problem {
   spec door = if is_open { Barrier.open_door } else { Barrier.closed_door }
 
   claim succeeds == ((old self).barrier(edge) is :closed_door | :open_door)

@@ -4,16 +4,18 @@
 // to its left, or else a hair to its right. So a line may brush past the end of a wall or run along
 // its face, but it can't pass between two walls that meet, or squeeze between two that it touches
 // on opposite sides.
+pub module
+
 import ./board { Board, Problem }
 import ./hex { Cell }
-import ./ray { Lane, Ray }
-import ./rules { blocked_within, cover_of, is_open, sight_of }
+import ./src/ray { Lane, Ray }
+import ./src/rules { blocked_within, cover_of, is_open, sight_of }
 
 pub type Cover = exposed | light | medium | heavy
 pub type Sight = hidden | visible(Cover)
 
 // Is the line between the centers of two cells clear? Fails if either is off the map.
-pub fn can_see(map: Board, viewer: Cell, target: Cell) -> Bool {
+pub fn can_see(map: Board, viewer: Cell, target: Cell) -> Bool fails Problem {
   claim succeeds == (map.has(viewer) and map.has(target))
   claim if succeeds { result == is_open(map, viewer, target, 0) }
   claim never panics
@@ -26,7 +28,7 @@ pub fn can_see(map: Board, viewer: Cell, target: Cell) -> Bool {
 
 // Says whether the target is visible, and if so how much cover it has. Fails if either cell is off
 // the map.
-pub fn look(map: Board, viewer: Cell, target: Cell) -> Sight {
+pub fn look(map: Board, viewer: Cell, target: Cell) -> Sight fails Problem {
   claim succeeds == (map.has(viewer) and map.has(target))
   claim if succeeds { result == sight_of(map, viewer, target) }
   claim never panics
@@ -48,7 +50,7 @@ pub fn look(map: Board, viewer: Cell, target: Cell) -> Sight {
 
 // Every cell that's visible from this one, itself included, row by row, with the cover that it has.
 // Fails if the viewer is off the map.
-pub fn view(map: Board, viewer: Cell) -> Map<Cell, Cover> {
+pub fn view(map: Board, viewer: Cell) -> Map<Cell, Cover> fails Problem {
   claim succeeds == map.has(viewer)
   claim if succeeds {
     every cell: Cell { result.get(cell) == cover_of(map, viewer, cell) }
