@@ -19,3 +19,5 @@ for command in 'view cell 0,0' 'list cell 0,0' 'look cell 0,0 0,0'; do
   # The disk is full. Not every system has this device.
   if test -c /dev/full; then expect_complaint $command > /dev/full; fi
 done
+
+expect_complaint --help 1< cell
