@@ -52,6 +52,10 @@ fn complain(exit_code: u8, message: Str) -> u8 {
 }
 
 fn main() -> u8 {
+  // Lost output has its own exit code, so nothing may print by a route that can't report it.
+  claim Console.print never called and Console.line never called
+  claim if result == 0 { io.with_stdout returned _ }
+
   command = cli.read<Command>("hexsight") catch e { return cli.report(e) }
   text = answer(command) catch e {
     return match e {
