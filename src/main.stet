@@ -51,12 +51,21 @@ fn complain(exit_code: u8, message: Str) -> u8 {
   io.report(exit_code, "hexsight: {system.unquoted_line(message)}")
 }
 
+fn print(text: Str) -> u8 {
+  io.with_stdout(add => add(text)) catch e { return complain(3, "the output is incomplete: {e}") }
+  0
+}
+
 fn main() -> u8 {
   // Lost output has its own exit code, so nothing may print by a route that can't report it.
   claim Console.print never called and Console.line never called
   claim if result == 0 { io.with_stdout returned _ }
 
-  command = cli.read<Command>("hexsight") catch e { return cli.report(e) }
+  command = cli.read<Command>("hexsight", prints_help: false) catch e {
+    if e.reason is not :help { return cli.report(e) }
+    return print(e.help.map(line => "{line}\n").join(""))
+  }
+
   text = answer(command) catch e {
     return match e {
       picture.BadMap(mistake) => complain(1, "{mistake}")
@@ -67,6 +76,5 @@ fn main() -> u8 {
     }
   }
 
-  io.with_stdout(add => add(text)) catch e { return complain(3, "the output is incomplete: {e}") }
-  0
+  print(text)
 }

@@ -126,6 +126,20 @@ test "mistakes are reported, each with its exit code" with scenarios {
   })
 }
 
+test "help is printed for the command that it's asked of" with scenarios {
+  expected = [
+    "usage: hexsight list [options] MAP VIEWER",
+    "list the visible cells, with their cover",
+    "  --open DOOR   open this door first (can be repeated)",
+    "  --close DOOR  close this door first (can be repeated)",
+    "  -h, --help\n",
+  ].join("\n")
+  with_tool(() => {
+    expect run_command("list --help") == printed(expected)
+    expect run_command("help list") == printed(expected)
+  })
+}
+
 test "a reader that goes away ends the tool with 141" with scenarios {
   with_tool(() => {
     process = start_command("view hall 0,0")

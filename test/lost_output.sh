@@ -12,12 +12,10 @@ expect_complaint() {
   grep -q '^hexsight: the output is incomplete: ' error
 }
 
-for command in 'view cell 0,0' 'list cell 0,0' 'look cell 0,0 0,0'; do
+for command in 'view cell 0,0' 'list cell 0,0' 'look cell 0,0 0,0' --help 'help view'; do
   # It's only open for reading.
   expect_complaint $command 1< cell
 
   # The disk is full. Not every system has this device.
   if test -c /dev/full; then expect_complaint $command > /dev/full; fi
 done
-
-expect_complaint --help 1< cell
