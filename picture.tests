@@ -44,6 +44,11 @@ test "a mistake is reported with its place" {
   expect parse(each("", "# A map", sample + "\n|")) fails :unfinished
 }
 
+test "a note after the top wall is a mistake in that line, and not in the next" {
+  expect error_in(sample.replace("\\\n| .", "\\ # The north wall\n| ."))
+    == "line 1, column 14: expected / for the wall around the map"
+}
+
 test "a small file can't ask for a huge map" {
   expect parse(` / \`.repeat(200_000) + "\n|".repeat(400_000)) fails :short_line(2)
 }
