@@ -49,6 +49,35 @@ test "a note after the top wall is a mistake in that line, and not in the next" 
     == "line 1, column 14: expected / for the wall around the map"
 }
 
+// Takes characters out of a line at one place, and puts others in.
+data Splice { at: u8, removed: u8, added: List<u8> }
+
+fn Splice.apply(self, line: Str) -> Text {
+  alphabet = ` .|/\+'#x`.char_list()
+  start = Int(@at) % (line.size + 1)
+  end = start + Int(@removed) % (line.size - start + 1)
+  added = @added.map(byte => "{alphabet[Int(byte) % alphabet.size]}").join("")
+  "{line[..start]}{added}{line[end..]}"
+}
+
+test "a damaged line is the one that's blamed" (plan: Plan, position: u8, splice: Splice) {
+  var lines = draw(plan.build()).lines().map(line => "{line}")
+  index = Int(position) % lines.size
+  damaged = splice.apply(lines[index]).trim_end()
+  lines[index] = damaged
+  _ = parse(lines.join("\n")) catch mistake {
+    // A whole top wall of another width is no mistake until the next line disagrees with it.
+    is_top_wall = index == 0 and damaged == ` / \`.repeat(damaged.size / 4)
+    match mistake {
+      :short_line(line) | :unexpected(line, _, _) => expect line
+        == if is_top_wall { 2 } else { index + 1 }
+      else => expect mistake is :unfinished and (damaged.is_empty() or damaged.starts_with("#"))
+    }
+
+    return
+  }
+}
+
 test "a small file can't ask for a huge map" {
   expect parse(` / \`.repeat(200_000) + "\n|".repeat(400_000)) fails :short_line(2)
 }
