@@ -24,3 +24,5 @@
   open and close the same door is refused.
 - Above a drawing, only the last three digits of each column's number are shown.
 - A map file that isn't UTF-8 counts as a file that can't be read, and not as a mistake in the map.
+- A map's top wall sets its width, and the first line with a mistake is the one that's reported. If a
+  line is missing or extra, so that rows and lines of edges don't pair up, no line is named.

@@ -81,7 +81,8 @@ pub fn draw_marked(map: Board, mark: fn(Cell) -> Char) -> Text {
 // Draws the map as `parse` reads it.
 pub fn draw(map: Board) -> Text { draw_marked(map, _ => '.') }
 
-// Reads a picture. Blank lines, and lines that begin with #, are skipped.
+// Reads a picture. Blank lines, and lines that begin with #, are skipped. The first line sets the
+// width, and the first line that doesn't fit is the one that's reported.
 pub fn parse(text: Str) -> Board fails BadMap {
   claim never panics
   claim terminates
@@ -97,13 +98,12 @@ pub fn parse(text: Str) -> Board fails BadMap {
   columns = Extent.of(max(lines[0].1.size / 4, 1)) else fail BadMap.too_large
   rows = Extent.of(lines.size / 2) else fail BadMap.too_large
 
-  // This comes before the board is made, so that a small file can't ask for a huge one.
-  for (number, line) in lines {
-    if line.size < 4 * columns { fail BadMap.short_line(number) }
-  }
-
-  var map = Board(columns, rows)
+  // Reading stops at the first line that's too short, so the board needs no rows below that. A
+  // small file then can't ask for a huge one.
+  first_short = lines.find_where(((_, line)) => line.size < 4 * columns) else lines.size
+  var map = Board(columns, min(rows, first_short / 2 + 1))
   for index, (number, line) in lines {
+    if index == first_short { fail BadMap.short_line(number) }
     for at in 0..max(line.size, line_width(map)) {
       found = if at < line.size { Char(line[at]) } else { ' ' }
       if read_slot(edit map, slot(map, index, at), found) is some(expected) {
