@@ -58,6 +58,8 @@ fn print(text: Str) -> u8 {
 
 fn main() -> u8 {
   // Lost output has its own exit code, so nothing may print by a route that can't report it.
+  // std/cli would print through Console, which the second claim rules out.
+  claim never uses Stdout except [io.with_stdout, cli.read, cli.report]
   claim Console.print never called and Console.line never called
   claim if result == 0 { io.with_stdout returned _ }
 
