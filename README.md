@@ -98,8 +98,9 @@ test "a guard behind a door" {
 
 A call fails with a `board.Problem` for a cell that's off the map, a change to the rim, or a door that
 isn't there. A map may have up to 100 million rows or columns, which keeps the arithmetic in 64 bits.
-A view follows a line to each cell. From a corner of an open field, which is the slowest case, it
-takes about 0.03 s for 100 by 100 cells, and 25 s for 1,000 by 1,000.
+A view follows a line to each cell, so its time grows with the number of cells times the map's longer
+side. From a corner of an open field it takes about 0.05 s for 100 by 100 cells, but 3 s for as many
+in one row, and 50 s for 1,000 by 1,000.
 
 ## What's proved, and what's tested
 
@@ -124,15 +125,18 @@ Proved, for every map and every pair of cells on it:
   The rim is always a wall.
 - Changing an edge or reading a map never panics, whatever the edge or the text.
 
-The proofs stop at the library's calls. These are only tested:
+Of the command, it's proved only that it never exits with 0 after a write of its output has failed.
+These are only tested:
 
 - That `crosses`, in src/geometry.stet, is what it means for a line to cross an edge, and that the
   lines for cover lie where the rules put them. The tests compare the answers with a separate model
   that intersects segments, on maps of up to 30 by 30 cells.
-- That a map is read as it's drawn, and that any other text is refused.
+- That a map is read as it's drawn, that any other text is refused, and which line is blamed.
 - The order of a view, and which `Problem` a refusal names.
-- All of the command: its drawing, which is compared with a separate model, its lists, doors,
+- The rest of the command: its drawing, which is compared with a separate model, its lists, doors,
   messages and exit codes, and the session shown above.
+- That another project can add the library and run the example above.
 
 Checked at run time: `Board(columns, rows)` panics unless both are from 1 to 100 million. A cell's own
-arithmetic, such as `neighbor`, panics if it overflows, which takes a cell far off any map.
+arithmetic, such as `neighbor` or an edge's `flipped`, panics if it overflows, which takes a cell far
+off any map.
