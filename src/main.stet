@@ -61,7 +61,7 @@ fn main() -> u8 {
   // std/cli would print through Console, which the second claim rules out.
   claim never uses Stdout except [io.with_stdout, cli.read, cli.report]
   claim Console.print never called and Console.line never called
-  claim if result == 0 { io.with_stdout returned _ }
+  claim if result == 0 { io.with_stdout returned _ and io.with_stdout.calls.size == 1 }
 
   command = cli.read<Command>("hexsight", prints_help: false) catch e {
     if e.reason is not :help { return cli.report(e) }
