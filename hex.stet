@@ -4,6 +4,8 @@
 // ones.
 pub module
 
+import ./src/geometry { steps_between }
+
 // Columns count eastward and rows count southward, both from 0. A cell is written as COLUMN,ROW.
 pub data Cell { column: Int, row: Int }
 
@@ -82,6 +84,16 @@ pub fn Cell.neighbor(self, side: Side) -> Cell {
     :nw => Cell(@column + shift - 1, @row - 1)
     :ne => Cell(@column + shift, @row - 1)
   }
+}
+
+// The fewest steps from neighbor to neighbor that lead to the other cell, ignoring walls.
+pub fn Cell.distance(self, other: Cell) -> Int {
+  claim result == steps_between(self, other)
+
+  // Each step to another row also goes half a cell east or west, and any other goes a whole one.
+  rows = (other.row - @row).abs()
+  half_cells = (other.center().x - @center().x).abs()
+  rows + max(half_cells - rows, 0) / 2
 }
 
 pub fn Cell.edge(self, side: Side) -> Edge { Edge { cell: self, side } }

@@ -15,6 +15,13 @@ pub spec fn way(from: Cell, to: Cell) -> Vector {
   }
 }
 
+// The distance between two cells: the most lines of cells that lie between them, in any of the
+// three directions in which such lines run.
+pub spec fn steps_between(from: Cell, to: Cell) -> Int {
+  apart = way(from, to)
+  max(2 * apart.y.abs(), max((3 * apart.x + apart.y).abs(), (3 * apart.x - apart.y).abs())) / 6
+}
+
 // How far x, y lies to the right of a direction, and how far along it. A unit of x is as long as √3
 // units of y, hence the 3.
 pub spec fn across(direction: Vector, x: Int, y: Int) -> Int { direction.x * y - direction.y * x }

@@ -68,3 +68,16 @@ pub fn look(walls: [Segment], viewer: Cell, target: Cell) -> Sight {
   blocked = [-3, -2, -1, 1, 2, 3].count(n => not is_clear(walls, line.moved(n * x, n * y)))
   :visible(Cover.all[(blocked + 1) / 2])
 }
+
+// The distance to each cell of the map, found by spreading out one step at a time.
+pub fn distances(map: Board, start: Cell) -> Map<Cell, Int> {
+  var found = Map.of_pairs([(start, 0)]), ring: List<Cell> = [start], steps = 0
+  while not ring.is_empty() {
+    steps += 1
+    around = ring.flat_map(cell => Side.all.map(side => cell.neighbor(side)))
+    ring = Set.of(around.filter(cell => map.has(cell) and not found.has(cell))).keys()
+    for cell in ring { found[cell] = steps }
+  }
+
+  found
+}
