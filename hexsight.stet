@@ -9,32 +9,37 @@ pub module
 import ./board { Board, Problem }
 import ./hex { Cell }
 import ./src/ray { Lane, Ray }
-import ./src/rules { blocked_within, cover_of, is_open, sight_of }
+import ./src/rules { blocked_within, cover_of, is_open, sees, sight_of }
+import ./src/window { Window }
 
 pub type Cover = exposed | light | medium | heavy
 pub type Sight = hidden | visible(Cover)
 
-// Is the line between the centers of two cells clear? Fails if either is off the map.
-pub fn can_see(map: Board, viewer: Cell, target: Cell) -> Bool fails Problem {
+// The greatest distance at which a cell can be seen. A call that's given none sees without limit.
+pub type Range = Int where it >= 0
+
+// Are two cells in range, with a clear line between their centers? Fails if either is off the map.
+pub fn can_see(map: Board, viewer: Cell, target: Cell, range: Range? = none) -> Bool fails Problem {
   claim succeeds == (map.has(viewer) and map.has(target))
-  claim if succeeds { result == is_open(map, viewer, target, 0) }
+  claim if succeeds { result == sees(map, viewer, target, range) }
   claim never panics
   claim terminates
 
   if not map.has(viewer) { fail Problem.off_map(viewer) }
   if not map.has(target) { fail Problem.off_map(target) }
+  if range is some(limit) and viewer.distance(target) > limit { return false }
   is_clear(map, viewer, target, 0)
 }
 
 // Says whether the target is visible, and if so how much cover it has. Fails if either cell is off
 // the map.
-pub fn look(map: Board, viewer: Cell, target: Cell) -> Sight fails Problem {
+pub fn look(map: Board, viewer: Cell, target: Cell, range: Range? = none) -> Sight fails Problem {
   claim succeeds == (map.has(viewer) and map.has(target))
-  claim if succeeds { result == sight_of(map, viewer, target) }
+  claim if succeeds { result == sight_of(map, viewer, target, range) }
   claim never panics
   claim terminates
 
-  if not can_see(map, viewer, target) { return :hidden }
+  if not can_see(map, viewer, target, range) { return :hidden }
 
   // Three lanes flank the center on each side. Together they span a figure half as wide as a cell.
   var blocked = 0
@@ -49,31 +54,32 @@ pub fn look(map: Board, viewer: Cell, target: Cell) -> Sight fails Problem {
 }
 
 // Every cell that's visible from this one, itself included, row by row, with the cover that it has.
-// Fails if the viewer is off the map.
-pub fn view(map: Board, viewer: Cell) -> Map<Cell, Cover> fails Problem {
+// With a range, the size of the map adds no work. Fails if the viewer is off the map.
+pub fn view(map: Board, viewer: Cell, range: Range? = none) -> Map<Cell, Cover> fails Problem {
   claim succeeds == map.has(viewer)
   claim if succeeds {
-    every cell: Cell { result.get(cell) == cover_of(map, viewer, cell) }
+    every cell: Cell { result.get(cell) == cover_of(map, viewer, cell, range) }
   }
 
   claim never panics
   claim terminates
 
+  if not map.has(viewer) { fail Problem.off_map(viewer) }
+  window = Window(map, viewer, range)
   var seen = Map<Cell, Cover>()
-  for row in 0..map.rows {
-    for column in 0..map.columns {
-      invariant (row == 0 and column == 0) or map.has(viewer)
+  for row in window.top..window.bottom {
+    for column in window.left..window.right {
       invariant every cell: Cell {
         seen.get(cell)
           == if cell.row < row or (cell.row == row and cell.column < column) {
-            cover_of(map, viewer, cell)
+            cover_of(map, viewer, cell, range)
           } else {
             none
           }
       }
 
       target = Cell(column, row)
-      if look(map, viewer, target) is :visible(cover) { seen[target] = cover }
+      if look(map, viewer, target, range) is :visible(cover) { seen[target] = cover }
     }
   }
 

@@ -187,3 +187,45 @@ test "all of an empty map is in view" (plan: Plan, column: u8, row: u8) {
   viewer = Cell(column % plan.columns, row % plan.rows)
   expect view(Board(plan.columns, plan.rows), viewer).size == plan.columns * plan.rows
 }
+
+test "a range hides what's farther away, and changes nothing else" (
+  plan: Plan,
+  column: u8,
+  row: u8,
+  steps: u8,
+) {
+  map = plan.build()
+  viewer = Cell(column % plan.columns, row % plan.rows)
+  range = Int(steps) % 10
+  distances = model.distances(map, viewer)
+  in_range = cells_of(map).filter(cell => distances.get(cell) is some(far) and far <= range)
+  for cell in cells_of(map) {
+    expected = if in_range.has(cell) { look(map, viewer, cell) } else { :hidden }
+    expect look(map, viewer, cell, range) == expected
+    expect look(map, cell, viewer, range) == expected
+    expect can_see(map, viewer, cell, range) == (expected != :hidden)
+  }
+
+  expect view(map, viewer, range).map((cell, cover) => (cell, cover))
+    == view(map, viewer).map((cell, cover) => (cell, cover)).filter(seen => in_range.has(seen.0))
+}
+
+test "the shortest range shows one cell, and the longest shows them all" {
+  viewer = each(Cell(0, 0), Cell(3, 5), Cell(8, 8))
+  expect view(walled(""), viewer, range: 0).keys() == [viewer]
+  expect view(walled(""), viewer, range: Int.max_value()) == view(walled(""), viewer)
+}
+
+test "a cell off the map is refused even if it's out of range" {
+  outside = each(Cell(9, 0), Cell(Int.max_value(), Int.min_value()))
+  expect look(walled(""), Cell(0, 0), outside, range: 1) fails :off_map(_)
+  expect view(walled(""), outside, range: 1) fails :off_map(_)
+}
+
+// This runs out of time if a view so much as visits each cell of the map.
+test "the size of the map adds no work to a view with a range" {
+  map = Board(1000, 1000)
+  for row in 2..998 {
+    for column in 2..998 by 50 { expect view(map, Cell(column, row), range: 1).size == 7 }
+  }
+}

@@ -1,9 +1,9 @@
 // What the answers have to be, in the words of README.md. None of this runs.
 import ../board { Board }
-import ./geometry { crosses_nothing }
+import ./geometry { crosses_nothing, steps_between }
 import ../hex { Cell }
 import ./ray { Lane, Ray }
-import ../hexsight { Cover, Sight }
+import ../hexsight { Cover, Range, Sight }
 
 // The rule for grazing: a lane is open if a ray gets through a hair to one side of it or the other.
 pub spec fn is_open(map: Board, from: Cell, to: Cell, lane: Lane) -> Bool {
@@ -23,9 +23,18 @@ pub spec fn blocked_within(map: Board, from: Cell, to: Cell, distance: Int) -> I
   on_left + on_right + blocked_within(map, from, to, distance - 1)
 }
 
+pub spec fn is_in_range(viewer: Cell, target: Cell, range: Range?) -> Bool {
+  if range is some(limit) { steps_between(viewer, target) <= limit } else { true }
+}
+
+// What `can_see` has to answer.
+pub spec fn sees(map: Board, viewer: Cell, target: Cell, range: Range?) -> Bool {
+  is_in_range(viewer, target, range) and is_open(map, viewer, target, 0)
+}
+
 // What `look` has to answer.
-pub spec fn sight_of(map: Board, viewer: Cell, target: Cell) -> Sight {
-  if not is_open(map, viewer, target, 0) { return :hidden }
+pub spec fn sight_of(map: Board, viewer: Cell, target: Cell, range: Range?) -> Sight {
+  if not sees(map, viewer, target, range) { return :hidden }
   match blocked_within(map, viewer, target, 3) {
     0 => :visible(:exposed)
     1 | 2 => :visible(:light)
@@ -35,6 +44,6 @@ pub spec fn sight_of(map: Board, viewer: Cell, target: Cell) -> Sight {
 }
 
 // What `view` has to hold for a cell.
-pub spec fn cover_of(map: Board, viewer: Cell, cell: Cell) -> Cover? {
-  if map.has(cell) and sight_of(map, viewer, cell) is :visible(cover) { cover } else { none }
+pub spec fn cover_of(map: Board, viewer: Cell, cell: Cell, range: Range?) -> Cover? {
+  if map.has(cell) and sight_of(map, viewer, cell, range) is :visible(cover) { cover } else { none }
 }
