@@ -2,7 +2,7 @@
 //
 // It imports the library by name, so it can use only what a game can.
 import cli
-import hexsight
+import hexsight { Range }
 import io
 import system
 import hexsight/board { Board }
@@ -13,26 +13,51 @@ import ./report
 // Works out sight and cover on a map of hexagons. A cell is COLUMN,ROW, counted from 0,0 at the top
 // left. A door is a cell and its side (e, se, sw, w, nw or ne), as in 3,2,se.
 type Command =
-  | view(map: cli.File, viewer: Cell, Doors)  // draw everything that's visible from a cell
-  | list(map: cli.File, viewer: Cell, Doors)  // list the visible cells, with their cover
-  | look(map: cli.File, viewer: Cell, target: Cell, Doors)  // say whether one cell sees another
+  | view(map: cli.File, viewer: Cell, Options)  // draw everything that's visible from a cell
+  | list(map: cli.File, viewer: Cell, Options)  // list the visible cells, with their cover
+  | look(map: cli.File, viewer: Cell, target: Cell, Options)  // say whether one cell sees another
 
-data Doors {
+data Options {
   open: List<Edge>,   // open this door first
   close: List<Edge>,  // close this door first
+  steps: Steps?,      // hide what's more than N steps away
 }
 
+// A range as it's typed, which may be too long for an Int.
+data Steps { range: Range }
+
+Steps is Shown {
+  fn text(self) -> Text { "{@range}" }
+}
+
+Steps is FromText {
+  misfit = "must be a whole number from 0 up"
+
+  fn read(text: Str) -> Steps? {
+    if text.to_int() is some(number) { return Steps { range: try Range.of(number) } }
+
+    // No map is as wide as the largest Int, so any larger range shows just what that does.
+    is_number = not text.is_empty() and text.bytes.all(byte => byte.is_digit())
+    if is_number { Steps { range: Int.max_value() } } else { none }
+  }
+}
+
+fn Options.range(self) -> Range? { @steps?.range }
+
 Command is cli.Cli
-Doors is cli.Cli { open as "--open DOOR", close as "--close DOOR" }
+
+Options is cli.Cli {
+  open as "--open DOOR", close as "--close DOOR", steps as "--range N"
+}
 
 type OpenedAndClosed { door: Edge }
 
-fn load(file: cli.File, doors: Doors) -> Board {
+fn load(file: cli.File, options: Options) -> Board {
   var map = picture.parse(io.read_text(file.path()))
-  for door in doors.open { map.set_door(door, is_open: true) }
-  for door in doors.close {
+  for door in options.open { map.set_door(door, is_open: true) }
+  for door in options.close {
     map.set_door(door, is_open: false)
-    if doors.open.has(door) or doors.open.has(door.flipped()) { fail OpenedAndClosed { door } }
+    if options.open.has(door) or options.open.has(door.flipped()) { fail OpenedAndClosed { door } }
   }
 
   map
@@ -40,10 +65,10 @@ fn load(file: cli.File, doors: Doors) -> Board {
 
 fn answer(command: Command) -> Text {
   match command {
-    :view(file, viewer, doors) => report.drawing(load(file, doors), viewer)
-    :list(file, viewer, doors) => report.listing(load(file, doors), viewer)
-    :look(file, viewer, target, doors) =>
-      report.verdict(hexsight.look(load(file, doors), viewer, target))
+    :view(file, viewer, options) => report.drawing(load(file, options), viewer, options.range())
+    :list(file, viewer, options) => report.listing(load(file, options), viewer, options.range())
+    :look(file, viewer, target, options) =>
+      report.verdict(hexsight.look(load(file, options), viewer, target, options.range()))
   }
 }
 

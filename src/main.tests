@@ -96,6 +96,38 @@ test "a door can't be both opened and closed, by either name or in either order"
   })
 }
 
+test "every command takes a range" with scenarios {
+  listed = [
+    "2,0 medium\n3,0 exposed\n4,0 exposed\n5,0 exposed\n",
+    "3,1 exposed\n4,1 exposed\n5,1 exposed\n",
+    "2,2 medium\n3,2 exposed\n4,2 exposed\n5,2 exposed\n",
+    "2,3 exposed\n3,3 exposed\n4,3 exposed\n",
+  ].join("")
+  with_tool(() => {
+    expect run_command("list maps/tower.txt 3,1 --range 2") == printed(listed)
+    expect run_command("look hall 0,0 2,1 --range 3") == printed("visible, with light cover\n")
+    expect run_command("look hall 0,0 2,1 --range 2") == printed("hidden\n")
+    expect run_command("look hall 0,0 2,1 --range 3 --range 2") == printed("hidden\n")
+    expect run_command("view hall 0,0 --range 1").stdout.lines()[2..5]
+      == [`0 | @   . +   |`, `   \       \ / \`, `1   | . '       |`]
+  })
+}
+
+test "a range is any whole number from 0 up" with scenarios {
+  with_tool(() => {
+    expect run_command("list hall 0,0 --range 0") == printed("0,0 exposed\n")
+    for long in ["9223372036854775807", "9223372036854775808", "9".repeat(40)] {
+      expect run_command("list hall 0,0 --range {long}") == run_command("list hall 0,0")
+    }
+
+    for bad in ["-1", "-{"9".repeat(40)}", "1.5", "1e3", "two", ""] {
+      result = run_command("list hall 0,0 --range={bad}")
+      expect result.exit_code == 2 and result.stdout == ""
+      expect result.stderr.contains("--range must be a whole number from 0 up")
+    }
+  })
+}
+
 test "the commands in README.md print what it shows" with scenarios {
   (_, some(rest)) = readme.utf8_lossy().cut_text("```\n$ ") else panic("it has a session")
   session = rest.cut_text("```").0
@@ -132,6 +164,7 @@ test "help is printed for the command that it's asked of" with scenarios {
     "list the visible cells, with their cover",
     "  --open DOOR   open this door first (can be repeated)",
     "  --close DOOR  close this door first (can be repeated)",
+    "  --range N     hide what's more than N steps away",
     "  -h, --help\n",
   ].join("\n")
   with_tool(() => {

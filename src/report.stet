@@ -1,5 +1,5 @@
 // What the command prints.
-import hexsight { Cover, Sight }
+import hexsight { Cover, Range, Sight }
 import hexsight/board { Board }
 import hexsight/hex { Cell }
 import hexsight/picture
@@ -15,8 +15,8 @@ table mark(cover: Cover?) -> Char {
 }
 
 // The map, with a mark in each visible cell, and numbers for its columns and rows.
-pub fn drawing(map: Board, viewer: Cell) -> Text {
-  seen = hexsight.view(map, viewer)
+pub fn drawing(map: Board, viewer: Cell, range: Range? = none) -> Text {
+  seen = hexsight.view(map, viewer, range)
   marked = picture.draw_marked(map, cell => if cell == viewer { '@' } else { mark(seen.get(cell)) })
   margin = "{map.rows - 1}".size
 
@@ -34,9 +34,9 @@ pub fn drawing(map: Board, viewer: Cell) -> Text {
 }
 
 // A line for each visible cell.
-pub fn listing(map: Board, viewer: Cell) -> Text {
+pub fn listing(map: Board, viewer: Cell, range: Range? = none) -> Text {
   var text = ""
-  for cell, cover in hexsight.view(map, viewer) { text.add("{cell} {cover.name}\n") }
+  for cell, cover in hexsight.view(map, viewer, range) { text.add("{cell} {cover.name}\n") }
   text
 }
 
