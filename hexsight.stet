@@ -9,7 +9,9 @@ pub module
 import ./board { Board, Problem }
 import ./hex { Cell }
 import ./src/ray { Lane, Ray }
-import ./src/rules { blocked_within, cover_of, is_open, sees, sight_of }
+import ./src/rules {
+  blocked_nearby, blocked_within, cover_of, is_open, is_open_nearby, sees, shelter_of, sight_of,
+}
 import ./src/window { Window }
 
 pub type Cover = exposed | light | medium | heavy
@@ -51,6 +53,29 @@ pub fn look(map: Board, viewer: Cell, target: Cell, range: Range? = none) -> Sig
   }
 
   :visible(grade(blocked))
+}
+
+// The cover that the target would have from the viewer if only the walls and closed doors on its
+// own cell and the six around it counted, or none if it's hidden. Unlike cover, it may differ the
+// other way round. Fails if either cell is off the map.
+pub fn shelter(map: Board, viewer: Cell, target: Cell, range: Range? = none) -> Cover?
+    fails Problem {
+  claim succeeds == (map.has(viewer) and map.has(target))
+  claim if succeeds { result == shelter_of(map, viewer, target, range) }
+  claim never panics
+  claim terminates
+
+  if not can_see(map, viewer, target, range) { return none }
+
+  var blocked = 0
+  for distance in 1..4 {
+    invariant blocked == blocked_nearby(map, target, viewer, distance - 1)
+
+    if not is_clear_nearby(map, target, viewer, -distance) { blocked += 1 }
+    if not is_clear_nearby(map, target, viewer, distance) { blocked += 1 }
+  }
+
+  grade(blocked)
 }
 
 // Every cell that's visible from this one, itself included, row by row, with the cover that it has.
@@ -102,4 +127,15 @@ fn is_clear(map: Board, from: Cell, to: Cell, lane: Lane) -> Bool {
 
   Ray { from, to, lane, lean: :left }.is_clear(map)
     or Ray { from, to, lane, lean: :right }.is_clear(map)
+}
+
+fn is_clear_nearby(map: Board, from: Cell, to: Cell, lane: Lane) -> Bool {
+  proved require map.has(from) and map.has(to)
+
+  claim result == is_open_nearby(map, from, to, lane)
+  claim never panics
+  claim terminates
+
+  Ray { from, to, lane, lean: :left }.is_clear_nearby(map)
+    or Ray { from, to, lane, lean: :right }.is_clear_nearby(map)
 }

@@ -43,6 +43,8 @@ test "a cell off the map is refused" {
   expect can_see(walled(""), outside, Cell(0, 0)) fails :off_map(_)
   expect can_see(walled(""), Cell(0, 0), outside) fails :off_map(_)
   expect view(walled(""), outside) fails :off_map(_)
+  expect shelter(walled(""), outside, Cell(0, 0)) fails :off_map(_)
+  expect shelter(walled(""), Cell(0, 0), outside) fails :off_map(_)
 }
 
 fn check_against_model(map: Board, viewer: Cell) {
@@ -52,10 +54,15 @@ fn check_against_model(map: Board, viewer: Cell) {
     expect can_see(map, viewer, target) == (expected != :hidden)
     expect look(map, viewer, target) == expected
     expect look(map, target, viewer) == expected
+    expect shelter(map, viewer, target) == model.shelter(walls, viewer, target)
+    expect shelter(map, target, viewer) == model.shelter(walls, target, viewer)
+    if expected is :visible(cover) {
+      expect shelter(map, viewer, target) is some(less) and Int(less) <= Int(cover)
+    }
   }
 }
 
-test "sight and cover agree with the model, in both directions" (plan: Plan, column: u8, row: u8) {
+test "sight, cover and shelter agree with the model, both ways" (plan: Plan, column: u8, row: u8) {
   check_against_model(plan.build(), Cell(column % plan.columns, row % plan.rows))
 }
 
@@ -139,7 +146,8 @@ fn Symmetry.moved(self, cell: Cell, start: Cell) -> Cell {
 }
 
 // Copies a whole map, its rim included, turned or mirrored onto one that's large enough to hold it
-// any way round. The view from the viewer's new place has to be the old view, moved.
+// any way round. The view from the viewer's new place has to be the old view, moved, with the
+// same distances and shelter.
 fn check_symmetry(map: Board, viewer: Cell, symmetry: Symmetry, is_on_odd_row: Bool) {
   span = 2 * (map.columns + map.rows)
   start = Cell(span, if is_on_odd_row { span + 1 } else { span })
@@ -153,6 +161,13 @@ fn check_symmetry(map: Board, viewer: Cell, symmetry: Symmetry, is_on_odd_row: B
 
   expected = view(map, viewer).map((cell, cover) => (symmetry.moved(cell, start), cover))
   expect view(image, symmetry.moved(viewer, start)) == Map.of_pairs(expected)
+
+  new_viewer = symmetry.moved(viewer, start)
+  for cell in cells_of(map) {
+    new_cell = symmetry.moved(cell, start)
+    expect new_viewer.distance(new_cell) == viewer.distance(cell)
+    expect shelter(image, new_viewer, new_cell) == shelter(map, viewer, cell)
+  }
 }
 
 test "turning or mirroring a whole map moves its views with it" (
@@ -204,6 +219,8 @@ test "a range hides what's farther away, and changes nothing else" (
     expect look(map, viewer, cell, range) == expected
     expect look(map, cell, viewer, range) == expected
     expect can_see(map, viewer, cell, range) == (expected != :hidden)
+    expect shelter(map, viewer, cell, range)
+      == if in_range.has(cell) { shelter(map, viewer, cell) } else { none }
   }
 
   expect view(map, viewer, range).map((cell, cover) => (cell, cover))
@@ -228,4 +245,24 @@ test "the size of the map adds no work to a view with a range" {
   for row in 2..998 {
     for column in 2..998 by 50 { expect view(map, Cell(column, row), range: 1).size == 7 }
   }
+}
+
+test "a corner shelters only the one who stands at it" {
+  map = walled("4,1,sw")
+  expect look(map, Cell(4, 7), Cell(4, 1)) == :visible(:medium)
+  expect shelter(map, Cell(4, 7), Cell(4, 1)) == :medium
+  expect shelter(map, Cell(4, 1), Cell(4, 7)) == :exposed
+  expect shelter(walled("4,1,sw 4,1,se"), Cell(4, 7), Cell(4, 1)) is none
+}
+
+test "a neighbor's far edge gives shelter, and the next one out gives only cover" {
+  expect shelter(walled("4,2,se"), Cell(4, 7), Cell(4, 1)) == :medium
+  expect shelter(walled("4,3,sw"), Cell(4, 7), Cell(4, 1)) == :exposed
+  expect look(walled("4,3,sw"), Cell(4, 7), Cell(4, 1)) == :visible(:medium)
+}
+
+test "the rim gives shelter, but only nearby" {
+  expect shelter(Board(3, 7), Cell(0, 4), Cell(0, 0)) == :medium
+  expect shelter(Board(3, 7), Cell(1, 6), Cell(0, 0)) == :light
+  expect shelter(Board(3, 7), Cell(0, 0), Cell(1, 6)) == :exposed
 }

@@ -15,11 +15,14 @@ pub spec fn way(from: Cell, to: Cell) -> Vector {
   }
 }
 
-// The distance between two cells: the most lines of cells that lie between them, in any of the
-// three directions in which such lines run.
+// The distance between two centers that are x, y apart: the most lines of cells that lie between
+// them, in any of the three directions in which such lines run.
+pub spec fn steps_over(x: Int, y: Int) -> Int {
+  max(2 * y.abs(), max((3 * x + y).abs(), (3 * x - y).abs())) / 6
+}
+
 pub spec fn steps_between(from: Cell, to: Cell) -> Int {
-  apart = way(from, to)
-  max(2 * apart.y.abs(), max((3 * apart.x + apart.y).abs(), (3 * apart.x - apart.y).abs())) / 6
+  steps_over(way(from, to).x, way(from, to).y)
 }
 
 // How far x, y lies to the right of a direction, and how far along it. A unit of x is as long as √3
@@ -101,6 +104,22 @@ pub spec fn is_shut(map: Board, edge: Edge) -> Bool { map.barrier(edge) is :wall
 pub spec fn crosses_nothing(map: Board, ray: Ray) -> Bool {
   every edge: Edge {
     if map.has(edge.cell) and crosses(ray, edge) { not is_shut(map, edge) }
+  }
+}
+
+// It's an edge of this cell or of one of the six around it, whether or not those are on a map.
+pub spec fn is_nearby(cell: Cell, edge: Edge) -> Bool {
+  here = way(cell, edge.cell)
+  steps_over(here.x, here.y) <= 1
+    or steps_over(here.x + step(edge.side).x, here.y + step(edge.side).y) <= 1
+}
+
+// As `crosses_nothing`, if only the edges that are near the ray's first cell counted.
+pub spec fn crosses_nothing_nearby(map: Board, ray: Ray) -> Bool {
+  every edge: Edge {
+    if map.has(edge.cell) and is_nearby(ray.from, edge) and crosses(ray, edge) {
+      not is_shut(map, edge)
+    }
   }
 }
 

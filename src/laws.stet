@@ -30,7 +30,7 @@ pub proof fn sealed_rooms_are_private(map: Board, room: Set<Cell>, inside: Cell,
 pub proof fn shutting_never_exposes(before: Board, after: Board, a: Cell, b: Cell) {
   require shuts_as_much(before, after) and before.has(a) and before.has(b)
 
-  claim shelter(look(before, a, b)) <= shelter(look(after, a, b))
+  claim protection(look(before, a, b)) <= protection(look(after, a, b))
 
   flanks_stay_blocked(before, after, a, b, 3)
 }
@@ -41,7 +41,7 @@ pub proof fn doors_are_walls_or_nothing(one: Board, other: Board, a: Cell, b: Ce
 
   claim look(one, a, b) == look(other, a, b)
 
-  // Neither map gives less shelter than the other.
+  // Neither map gives less protection than the other.
   shutting_never_exposes(one, other, a, b)
   shutting_never_exposes(other, one, a, b)
 }
@@ -53,7 +53,7 @@ pub spec fn shuts_as_much(before: Board, after: Board) -> Bool {
   }
 }
 
-pub spec fn shelter(answer: Sight) -> Int {
+pub spec fn protection(answer: Sight) -> Int {
   match answer {
     :visible(:exposed) => 0
     :visible(:light) => 1

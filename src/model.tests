@@ -69,6 +69,15 @@ pub fn look(walls: [Segment], viewer: Cell, target: Cell) -> Sight {
   :visible(Cover.all[(blocked + 1) / 2])
 }
 
+// The target's cover, with every wall taken away but those on its own cell and the six around it.
+pub fn shelter(walls: [Segment], viewer: Cell, target: Cell) -> Cover? {
+  if look(walls, viewer, target) is :hidden { return none }
+  around = (Side.all.map(side => target.neighbor(side)) + [target]).map(cell => corners(cell))
+  nearby = walls.filter(wall => around.any(ends => ends.has(wall.start) and ends.has(wall.end)))
+  :visible(cover) = look(nearby, viewer, target) else panic("taking walls away hides nothing")
+  cover
+}
+
 // The distance to each cell of the map, found by spreading out one step at a time.
 pub fn distances(map: Board, start: Cell) -> Map<Cell, Int> {
   var found = Map.of_pairs([(start, 0)]), ring: List<Cell> = [start], steps = 0

@@ -6,8 +6,8 @@ part proofs/walk
 
 import ../board { Board }
 import ./geometry {
-  Vector, across, along, course, crosses, crosses_nothing, is_right_of, is_sealed, progress, reach,
-  way,
+  Vector, across, along, course, crosses, crosses_nothing, crosses_nothing_nearby, is_right_of,
+  is_sealed, progress, reach, way,
 }
 import ../hex { Cell, Edge, Point, Side, clockwise, corner, counterclockwise, opposite, step }
 
@@ -55,6 +55,26 @@ pub fn Ray.is_clear(self, map: Board) -> Bool {
     if map.barrier(cell.edge(side)).blocks_sight { return false }
     proof stays_clear(map, self, cell, side, next)
     proof stays_in_rooms(map, cell, side, next)
+    cell = cell.neighbor(side)
+  }
+
+  true
+}
+
+// As `is_clear`, but only the edges of the ray's first cell and of the six around it count. A ray
+// that has left those cells never comes back to them, so the walk can stop there.
+pub fn Ray.is_clear_nearby(self, map: Board) -> Bool {
+  require map.has(@from) and map.has(@to)
+
+  claim result == crosses_nothing_nearby(map, self)
+  claim never panics
+  claim terminates
+
+  ahead = heading(@direction())
+  var cell = @from
+  while cell != @to and @from.distance(cell) <= 1 {
+    side = @exit(cell, ahead)
+    if map.barrier(cell.edge(side)).blocks_sight { return false }
     cell = cell.neighbor(side)
   }
 

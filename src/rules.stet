@@ -1,6 +1,6 @@
 // What the answers have to be, in the words of README.md. None of this runs.
 import ../board { Board }
-import ./geometry { crosses_nothing, steps_between }
+import ./geometry { crosses_nothing, crosses_nothing_nearby, steps_between }
 import ../hex { Cell }
 import ./ray { Lane, Ray }
 import ../hexsight { Cover, Range, Sight }
@@ -35,15 +35,43 @@ pub spec fn sees(map: Board, viewer: Cell, target: Cell, range: Range?) -> Bool 
 // What `look` has to answer.
 pub spec fn sight_of(map: Board, viewer: Cell, target: Cell, range: Range?) -> Sight {
   if not sees(map, viewer, target, range) { return :hidden }
-  match blocked_within(map, viewer, target, 3) {
-    0 => :visible(:exposed)
-    1 | 2 => :visible(:light)
-    3 | 4 => :visible(:medium)
-    else => :visible(:heavy)
+  :visible(grade_of(blocked_within(map, viewer, target, 3)))
+}
+
+pub spec fn grade_of(blocked: Int) -> Cover {
+  match blocked {
+    0 => :exposed
+    1 | 2 => :light
+    3 | 4 => :medium
+    else => :heavy
   }
 }
 
 // What `view` has to hold for a cell.
 pub spec fn cover_of(map: Board, viewer: Cell, cell: Cell, range: Range?) -> Cover? {
   if map.has(cell) and sight_of(map, viewer, cell, range) is :visible(cover) { cover } else { none }
+}
+
+// As `is_open`, if only the walls and doors that are near `from` counted.
+pub spec fn is_open_nearby(map: Board, from: Cell, to: Cell, lane: Lane) -> Bool {
+  crosses_nothing_nearby(map, Ray { from, to, lane, lean: :left })
+    or crosses_nothing_nearby(map, Ray { from, to, lane, lean: :right })
+}
+
+// As `blocked_within`, if only the walls and doors that are near `from` counted.
+pub spec fn blocked_nearby(map: Board, from: Cell, to: Cell, distance: Int) -> Int {
+  require 0 <= distance <= 3
+
+  claim 0 <= result <= 2 * distance
+
+  if distance == 0 { return 0 }
+  on_left = if is_open_nearby(map, from, to, -distance) { 0 } else { 1 }
+  on_right = if is_open_nearby(map, from, to, distance) { 0 } else { 1 }
+  on_left + on_right + blocked_nearby(map, from, to, distance - 1)
+}
+
+// What `shelter` has to answer.
+pub spec fn shelter_of(map: Board, viewer: Cell, target: Cell, range: Range?) -> Cover? {
+  if not sees(map, viewer, target, range) { return none }
+  grade_of(blocked_nearby(map, target, viewer, 3))
 }
