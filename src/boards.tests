@@ -2,6 +2,8 @@
 import random
 import ../board { Barrier, Board }
 import ../hex { Cell, Side }
+import ../hexsight { Range }
+import ../skirmish { Unit }
 
 type Length = Int where 1 <= it <= 7
 type Percent = Int where 0 <= it <= 50
@@ -35,3 +37,22 @@ pub fn scatter(columns: Int, rows: Int, clutter: Int, seed: u32) -> Board {
 }
 
 pub fn Plan.build(self) -> Board { scatter(@columns, @rows, @clutter, @seed) }
+
+pub type Team = blue | red | wild
+pub data Post { team: Team, column: u8, row: u8 }
+type Posts = List<Post> where it.size <= 12
+type Steps = Int where 0 <= it <= 9
+
+// A board with units on it, and perhaps a range.
+pub data Battle { plan: Plan, posts: Posts, range: Steps? }
+
+pub fn Post.unit_on(self, map: Board) -> Unit {
+  cell = Cell(@column % map.columns, @row % map.rows)
+  Unit { name: "{@team.name}-{@column}-{@row}", team: @team.name, cell }
+}
+
+pub fn Battle.build(self) -> (Board, List<Unit>, Range?) {
+  map = @plan.build()
+  units = @posts.map(post => post.unit_on(map))
+  (map, units, @range)
+}

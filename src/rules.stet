@@ -4,6 +4,7 @@ import ./geometry { crosses_nothing, crosses_nothing_nearby, steps_between }
 import ../hex { Cell }
 import ./ray { Lane, Ray }
 import ../hexsight { Cover, Range, Sight }
+import ../skirmish { Contact, Unit }
 
 // The rule for grazing: a lane is open if a ray gets through a hair to one side of it or the other.
 pub spec fn is_open(map: Board, from: Cell, to: Cell, lane: Lane) -> Bool {
@@ -74,4 +75,25 @@ pub spec fn blocked_nearby(map: Board, from: Cell, to: Cell, distance: Int) -> I
 pub spec fn shelter_of(map: Board, viewer: Cell, target: Cell, range: Range?) -> Cover? {
   if not sees(map, viewer, target, range) { return none }
   grade_of(blocked_nearby(map, target, viewer, 3))
+}
+
+pub spec fn all_on(map: Board, units: [Unit]) -> Bool {
+  every unit in units { map.has(unit.cell) }
+}
+
+pub spec fn are_in_contact(map: Board, one: Unit, other: Unit, range: Range?) -> Bool {
+  one.team != other.team
+    and sees(map, one.cell, other.cell, range)
+    and sees(map, other.cell, one.cell, range)
+}
+
+// What each item of `contacts` has to be.
+pub spec fn describes(contact: Contact, map: Board, units: [Unit], range: Range?) -> Bool {
+  if not (0 <= contact.first < contact.second < units.size) { return false }
+  one = units[contact.first]
+  other = units[contact.second]
+  are_in_contact(map, one, other, range)
+    and shelter_of(map, other.cell, one.cell, range) == contact.first_shelter
+    and shelter_of(map, one.cell, other.cell, range) == contact.second_shelter
+    and steps_between(one.cell, other.cell) == contact.distance
 }
