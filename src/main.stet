@@ -8,7 +8,9 @@ import system
 import hexsight/board { Board }
 import hexsight/hex { Cell, Edge }
 import hexsight/picture
+import hexsight/skirmish { Unit }
 import ./report
+import ./roster
 
 // Works out sight and cover on a map of hexagons. A cell is COLUMN,ROW, counted from 0,0 at the top
 // left. A door is a cell and its side (e, se, sw, w, nw or ne), as in 3,2,se.
@@ -16,6 +18,7 @@ type Command =
   | view(map: cli.File, viewer: Cell, Options)  // draw everything that's visible from a cell
   | list(map: cli.File, viewer: Cell, Options)  // list the visible cells, with their cover
   | look(map: cli.File, viewer: Cell, target: Cell, Options)  // say whether one cell sees another
+  | contacts(map: cli.File, units: cli.File, Options)  // list the enemies that see each other
 
 data Options {
   open: List<Edge>,   // open this door first
@@ -51,6 +54,7 @@ Options is cli.Cli {
 }
 
 type OpenedAndClosed { door: Edge }
+type BadUnits { file: Text, line: roster.BadLine }
 
 fn load(file: cli.File, options: Options) -> Board {
   var map = picture.parse(io.read_text(file.path()))
@@ -63,12 +67,21 @@ fn load(file: cli.File, options: Options) -> Board {
   map
 }
 
+fn load_units(file: cli.File, map: Board) -> List<Unit> {
+  text = io.read_text(file.path())
+  roster.parse(text, map) catch line { fail BadUnits { file: file.text(), line } }
+}
+
 fn answer(command: Command) -> Text {
   match command {
     :view(file, viewer, options) => report.drawing(load(file, options), viewer, options.range())
     :list(file, viewer, options) => report.listing(load(file, options), viewer, options.range())
     :look(file, viewer, target, options) =>
       report.verdict(hexsight.look(load(file, options), viewer, target, options.range()))
+    :contacts(file, units_file, options) => {
+      map = load(file, options)
+      report.contacts(map, load_units(units_file, map), options.range())
+    }
   }
 }
 
@@ -96,6 +109,7 @@ fn main() -> u8 {
   text = answer(command) catch e {
     return match e {
       picture.BadMap(mistake) => complain(1, "{mistake}")
+      BadUnits(bad) => complain(1, "{bad.file}: {bad.line}")
       board.Problem(problem) => complain(2, "{problem}")
       OpenedAndClosed(both) =>
         complain(2, "the door at {both.door} can't be both opened and closed")

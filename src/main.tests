@@ -10,12 +10,19 @@ const hall = [
 ].join("\n")
 
 const tower: [u8] = embed "../maps/tower.txt"
+const tower_units: [u8] = embed "../maps/tower_units.txt"
 const readme: [u8] = embed "../README.md"
 
 fn with_tool(scene: fn()) {
   bad = hall.replace("+", "x")
   latin1: [u8] = ['#', 0xE9]
-  files = [("hall", hall.bytes), ("bad", bad.bytes), ("latin1", latin1), ("maps/tower.txt", tower)]
+  files = [
+    ("hall", hall.bytes),
+    ("bad", bad.bytes),
+    ("latin1", latin1),
+    ("maps/tower.txt", tower),
+    ("maps/tower_units.txt", tower_units),
+  ]
   scenarios.run(main, autostart: false, files: files, scene)
 }
 
@@ -178,5 +185,55 @@ test "a reader that goes away ends the tool with 141" with scenarios {
     process = start_command("view hall 0,0")
     process.close_output()
     expect process.wait_for_exit(1m) == 141
+  })
+}
+
+const yard = "maps/tower.txt maps/tower_units.txt"
+
+// An empty map of 3 by 7 cells, and four units on it.
+fn write_field() {
+  write_file("field", picture.draw(Board(3, 7)))
+  write_file("units", "a x 0,0\nb y 0,4\nc y 1,6\nd y 0,0\n")
+}
+
+test "contacts lists the enemies that see each other" with scenarios {
+  with_tool(() => {
+    expect run_command("contacts {yard}") == printed(
+      "ann exposed orc medium 4\nann exposed wolf exposed 2\norc exposed bob exposed 2\n"
+        + "orc exposed wolf exposed 4\nbob exposed wolf light 6\n"
+    )
+    expect run_command("contacts {yard} --open 6,3,w --range 5") == printed(
+      "ann exposed orc medium 4\nann exposed guard exposed 5\nann exposed wolf exposed 2\n"
+        + "orc exposed bob exposed 2\norc exposed wolf exposed 4\n"
+    )
+
+    write_field()
+    expect run_command("contacts field units")
+      == printed("a medium b medium 4\na light c exposed 6\na exposed d exposed 0\n")
+  })
+}
+
+test "with no contact, nothing is printed" with scenarios {
+  units = each("", "a x 0,0\nb x 1,0", "a x 0,1\nb y 2,1")
+  with_tool(() => {
+    write_file("units", units)
+    expect run_command("contacts hall units --close 0,1,e") == printed("")
+  })
+}
+
+test "a mistake in the units file names it, and its line" with scenarios {
+  with_tool(() => {
+    write_field()
+    write_file("units.txt", "# Two are named a.\na x 0,0\na y 1,1\nb y 9,9\n")
+    expect run_command("contacts field units.txt")
+      == refused(1, "units.txt: line 3: there's already a unit named a")
+    expect run_command("contacts hall units")
+      == refused(1, "units: line 2: cell 0,4 isn't on the map")
+    expect run_command("contacts hall gone") == refused(2, "\"gone\": no such file or folder")
+    expect run_command("contacts hall latin1") == refused(2, "\"latin1\": it isn't UTF-8 text")
+
+    // The map and its doors come first.
+    expect run_command("contacts bad gone") == run_command("view bad 0,0")
+    expect run_command("contacts hall units --open 0,0,e") == refused(2, "there's no door at 0,0,e")
   })
 }

@@ -3,6 +3,7 @@ import hexsight { Cover, Range, Sight }
 import hexsight/board { Board }
 import hexsight/hex { Cell }
 import hexsight/picture
+import hexsight/skirmish { Unit }
 
 const legend = "@ viewer   . exposed   1 light, 2 medium, 3 heavy cover   blank: hidden"
 
@@ -46,4 +47,15 @@ pub fn verdict(answer: Sight) -> Text {
     :visible(:exposed) => "visible, with no cover\n"
     :visible(cover) => "visible, with {cover.name} cover\n"
   }
+}
+
+// A line for each pair of enemies that see each other.
+pub fn contacts(map: Board, units: [Unit], range: Range?) -> Text {
+  var text = ""
+  for contact in skirmish.contacts(map, units, range) {
+    text.add("{units[contact.first].name} {contact.first_shelter.name} ")
+    text.add("{units[contact.second].name} {contact.second_shelter.name} {contact.distance}\n")
+  }
+
+  text
 }
