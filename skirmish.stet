@@ -2,9 +2,10 @@
 pub module
 
 import ./board { Board, Problem }
-import ./hex { Cell }
-import ./hexsight { Cover, Range, shelter }
-import ./src/rules { all_on, are_in_contact, describes }
+import ./hex { Cell, Edge, Side }
+import ./hexsight { Cover, Range, can_see, shelter }
+import ./src/rules { all_on, are_in_contact, describes, known_barrier, occupant_of, sees }
+import ./src/window { Window }
 
 // Units may share a cell, and never block sight.
 pub data Unit { name: Text, team: Text, cell: Cell }
@@ -18,6 +19,9 @@ pub data Contact {
   second_shelter: Cover,
   distance: Int,
 }
+
+// Who stands in a cell, to a team that sees it. A cell that holds both kinds counts as an enemy's.
+pub type Occupant = nobody | friend | enemy
 
 // Every contact, in order of the first unit and then the second. Fails if a unit is off the map.
 pub fn contacts(map: Board, units: [Unit], range: Range? = none) -> List<Contact> fails Problem {
@@ -51,6 +55,65 @@ pub fn contacts(map: Board, units: [Unit], range: Range? = none) -> List<Contact
   }
 
   found
+}
+
+// Every cell that some unit of the team sees, with who stands there. Fails if a unit is off the
+// map.
+pub fn seen_by(map: Board, units: [Unit], team: Str, range: Range? = none) -> Map<Cell, Occupant>
+    fails Problem {
+  claim succeeds == all_on(map, units)
+  claim if succeeds {
+    every cell: Cell {
+      result.get(cell) == occupant_of(map, units, team, cell, range)
+    }
+  }
+
+  check_cells(map, units)
+  var seen = Map<Cell, Occupant>()
+  for unit in units {
+    if unit.team == team { look_around(edit seen, map, unit.cell, range) }
+  }
+
+  for unit in units {
+    if seen.get(unit.cell) is some(:nobody | :friend) {
+      seen[unit.cell] = if unit.team == team { :friend } else { :enemy }
+    }
+  }
+
+  seen
+}
+
+// The map as a team knows it: the rim, and the walls and doors of the cells that `seen_by` found.
+pub fn known_map(map: Board, seen: Map<Cell, Occupant>) -> Board {
+  claim result.columns == map.columns and result.rows == map.rows
+  claim every edge: Edge { result.barrier(edge) == known_barrier(map, seen, edge) }
+
+  var known = Board(map.columns, map.rows)
+  for cell, _ in seen {
+    for side in Side.all {
+      edge = cell.edge(side)
+      if map.is_inner(edge) {
+        known.place(edge, map.barrier(edge)) catch _ { panic("an inner edge can hold anything") }
+      }
+    }
+  }
+
+  known
+}
+
+// Adds the cells that the viewer sees. This is quicker than a view, as it works out no cover, and
+// follows no line to a cell that's seen already.
+fn look_around(edit seen: Map<Cell, Occupant>, map: Board, viewer: Cell, range: Range?)
+    fails Problem {
+  proved require map.has(viewer)
+
+  window = Window(map, viewer, range)
+  for row in window.top..window.bottom {
+    for column in window.left..window.right {
+      target = Cell(column, row)
+      if not seen.has(target) and can_see(map, viewer, target, range) { seen[target] = :nobody }
+    }
+  }
 }
 
 fn check_cells(map: Board, units: [Unit]) fails Problem {

@@ -44,4 +44,50 @@ test "contacts agree with the model, in order" (battle: Battle) {
 test "a unit off the map is refused, even if it has no enemy" {
   stray = each(unit("blue", 3, 0), unit("red", Int.min_value(), Int.max_value()))
   expect contacts(Board(3, 3), [unit("blue", 0, 0), stray]) fails :off_map(_)
+  expect seen_by(Board(3, 3), [unit("blue", 0, 0), stray], "blue") fails :off_map(_)
+}
+
+test "what a team sees agrees with the model" (battle: Battle) {
+  (map, units, range) = battle.build()
+  expect seen_by(map, units, "blue", range) == model.seen_by(map, units, "blue", range)
+}
+
+test "an enemy in a friend's cell shows, whichever is listed first" {
+  teams = each(["blue", "red"], ["red", "blue"], ["blue", "red", "blue"])
+  seen = seen_by(Board(3, 3), teams.map(team => unit(team, 1, 1)), "blue", range: 0)
+  expect seen == Map.of_pairs([(Cell(1, 1), Occupant.enemy)])
+}
+
+test "a team with no units sees nothing" {
+  expect seen_by(Board(3, 3), [unit("blue", 1, 1)], "Blue").is_empty()
+}
+
+test "an enemy shows exactly when it's in contact with the team" (battle: Battle) {
+  (map, units, range) = battle.build()
+  seen = seen_by(map, units, "blue", range)
+  found = contacts(map, units, range)
+  for index, enemy in units {
+    if enemy.team == "blue" { continue }
+    expect (seen.get(enemy.cell) == :enemy) == found.any(contact => {
+      (contact.first == index and units[contact.second].team == "blue")
+        or (contact.second == index and units[contact.first].team == "blue")
+    })
+  }
+}
+
+test "a team knows only the walls and doors of the cells that it sees" {
+  var map = Board(5, 1)
+  map.place(Cell(0, 0).edge(:e), :open_door)
+  map.place(Cell(1, 0).edge(:e), :closed_door)
+  expected = map
+  map.place(Cell(2, 0).edge(:e), :wall)
+  map.place(Cell(3, 0).edge(:e), :open_door)
+  expect known_map(map, seen_by(map, [unit("blue", 0, 0)], "blue")) == expected
+}
+
+// This runs out of time if each unit so much as visits each cell of the map.
+test "the size of the map adds no work to what a team sees within a range" {
+  units =
+    List.filled_by(20_000, index => unit("blue", 3 * (index % 200) + 1, 3 * (index / 200) + 1))
+  expect seen_by(Board(1000, 1000), units, "blue", range: 1).size == 7 * units.size
 }

@@ -3,7 +3,8 @@
 import ../board { Board }
 import ./boards { cells_of }
 import ../hex { Cell, Side }
-import ../hexsight { Cover, Sight }
+import ../hexsight { Cover, Range, Sight }
+import ../skirmish { Occupant, Unit }
 
 // Everything is drawn so large that a line can really be moved by a hair.
 const scale = 600_000
@@ -89,4 +90,26 @@ pub fn distances(map: Board, start: Cell) -> Map<Cell, Int> {
   }
 
   found
+}
+
+// The cells that a team sees, and who stands in each.
+pub fn seen_by(map: Board, units: [Unit], team: Str, range: Range?) -> Map<Cell, Occupant> {
+  walls = walls_of(map)
+  var seen = Map<Cell, Occupant>()
+  for viewer in units.filter(unit => unit.team == team) {
+    for cell, distance in distances(map, viewer.cell) {
+      if range is some(limit) and distance > limit { continue }
+      if look(walls, viewer.cell, cell) is :hidden { continue }
+      here = units.filter(unit => unit.cell == cell)
+      seen[cell] = if here.any(unit => unit.team != team) {
+        :enemy
+      } else if here.is_empty() {
+        :nobody
+      } else {
+        :friend
+      }
+    }
+  }
+
+  seen
 }

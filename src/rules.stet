@@ -1,10 +1,10 @@
 // What the answers have to be, in the words of README.md. None of this runs.
-import ../board { Board }
+import ../board { Barrier, Board }
 import ./geometry { crosses_nothing, crosses_nothing_nearby, steps_between }
-import ../hex { Cell }
+import ../hex { Cell, Edge }
 import ./ray { Lane, Ray }
 import ../hexsight { Cover, Range, Sight }
-import ../skirmish { Contact, Unit }
+import ../skirmish { Contact, Occupant, Unit }
 
 // The rule for grazing: a lane is open if a ray gets through a hair to one side of it or the other.
 pub spec fn is_open(map: Board, from: Cell, to: Cell, lane: Lane) -> Bool {
@@ -96,4 +96,33 @@ pub spec fn describes(contact: Contact, map: Board, units: [Unit], range: Range?
     and shelter_of(map, other.cell, one.cell, range) == contact.first_shelter
     and shelter_of(map, one.cell, other.cell, range) == contact.second_shelter
     and steps_between(one.cell, other.cell) == contact.distance
+}
+
+pub spec fn team_sees(map: Board, units: [Unit], team: Str, cell: Cell, range: Range?) -> Bool {
+  map.has(cell) and any unit in units { unit.team == team and sees(map, unit.cell, cell, range) }
+}
+
+pub spec fn occupant_at(units: [Unit], team: Str, cell: Cell) -> Occupant {
+  if any unit in units { unit.cell == cell and unit.team != team } { return :enemy }
+  if any unit in units { unit.cell == cell and unit.team == team } { :friend } else { :nobody }
+}
+
+// What `seen_by` has to hold for a cell.
+pub spec fn occupant_of(
+  map: Board,
+  units: [Unit],
+  team: Str,
+  cell: Cell,
+  range: Range?,
+) -> Occupant? {
+  if team_sees(map, units, team, cell, range) { occupant_at(units, team, cell) } else { none }
+}
+
+// What `known_map` has to have on an edge.
+pub spec fn known_barrier(map: Board, seen: Map<Cell, Occupant>, edge: Edge) -> Barrier {
+  if not map.is_inner(edge) or seen.has(edge.cell) or seen.has(edge.cell.neighbor(edge.side)) {
+    map.barrier(edge)
+  } else {
+    :nothing
+  }
 }
