@@ -19,6 +19,7 @@ type Command =
   | list(map: cli.File, viewer: Cell, Options)  // list the visible cells, with their cover
   | look(map: cli.File, viewer: Cell, target: Cell, Options)  // say whether one cell sees another
   | contacts(map: cli.File, units: cli.File, Options)  // list the enemies that see each other
+  | fog(map: cli.File, units: cli.File, team: cli.AnyText, Options)  // draw what a team sees
 
 data Options {
   open: List<Edge>,   // open this door first
@@ -55,6 +56,7 @@ Options is cli.Cli {
 
 type OpenedAndClosed { door: Edge }
 type BadUnits { file: Text, line: roster.BadLine }
+type NoSuchTeam { team: Text }
 
 fn load(file: cli.File, options: Options) -> Board {
   var map = picture.parse(io.read_text(file.path()))
@@ -81,6 +83,13 @@ fn answer(command: Command) -> Text {
     :contacts(file, units_file, options) => {
       map = load(file, options)
       report.contacts(map, load_units(units_file, map), options.range())
+    }
+    :fog(file, units_file, name, options) => {
+      map = load(file, options)
+      units = load_units(units_file, map)
+      team = name.text()
+      if not units.any(unit => unit.team == team) { fail NoSuchTeam { team } }
+      report.fog(map, units, team, options.range())
     }
   }
 }
@@ -113,6 +122,7 @@ fn main() -> u8 {
       board.Problem(problem) => complain(2, "{problem}")
       OpenedAndClosed(both) =>
         complain(2, "the door at {both.door} can't be both opened and closed")
+      NoSuchTeam(absent) => complain(2, "no unit is on team {absent.team}")
       io.Error(reason) => complain(2, "{reason}")
     }
   }

@@ -237,3 +237,74 @@ test "a mistake in the units file names it, and its line" with scenarios {
     expect run_command("contacts hall units --open 0,0,e") == refused(2, "there's no door at 0,0,e")
   })
 }
+
+test "fog draws what a team sees, and only the walls beside that" with scenarios {
+  expected = [
+    `    0   1   2   3   4   5   6   7   8   9  10`,
+    `   / \ / \ / \ / \ / \ / \ / \ / \ / \ / \ / \`,
+    `0 | .   .   .   .                             |`,
+    `   \                                           \`,
+    `1   | .   .   ! | .   .                         |`,
+    `   /                                           /`,
+    `2 | .   .   .   .   .   .   . |               |`,
+    `   \                         /                 \`,
+    `3   | .   @   .   .   .   . +                   |`,
+    `   /                         \         /       /`,
+    `4 | .   .   .   .   .   .   . |       | .     |`,
+    `   \             /             \ / \ +         \`,
+    `5   | .   .   . | .   !   .   .   .   .   .     |`,
+    `   /                                           /`,
+    `6 | .   .   .   .   .   .   @   .   .   .   . |`,
+    `   \ / \ / \ / \ / \ / \ / \ / \ / \ / \ / \ /`,
+    "@ team   ! enemy   . seen   blank: hidden\n",
+  ].join("\n")
+  with_tool(() => {
+    expect run_command("fog {yard} blue --range 4 --close 8,4,se") == printed(expected)
+  })
+}
+
+test "with a range of 0, a team sees its own cells, and an enemy in one of them" with scenarios {
+  expected = [
+    `    0   1   2`,
+    `   / \ / \ / \`,
+    `0 | !         |`,
+    `   \           \`,
+    `1   |           |`,
+    `   /           /`,
+    `2 |           |`,
+    `   \           \`,
+    `3   |           |`,
+    `   /           /`,
+    `4 | @         |`,
+    `   \           \`,
+    `5   |           |`,
+    `   /           /`,
+    `6 |     @     |`,
+    `   \ / \ / \ /`,
+    "@ team   ! enemy   . seen   blank: hidden\n",
+  ].join("\n")
+  with_tool(() => {
+    write_field()
+    expect run_command("fog field units y --range 0") == printed(expected)
+  })
+}
+
+test "fog refuses a team with no unit, a bad range and a bad units file" with scenarios {
+  with_tool(() => {
+    write_field()
+    expect run_command("fog field units X") == refused(2, "no unit is on team X")
+    expect run_command("fog field units x --range -1").exit_code == 2
+    expect run_command("fog hall units X") == run_command("contacts hall units")
+  })
+}
+
+test "a team's name may look like an option" with scenarios {
+  with_tool(() => {
+    write_file("units", "a x 0,0\nb -y 0,0\nc --y 0,0\nd -h 0,0\ne --range 0,0\nf - 0,0")
+    expected = run_command("fog hall units x --range 1")
+    expect expected.exit_code == 0
+    for team in ["-y", "--y", "-", "-- -h", "-- --range"] {
+      expect run_command("fog --range 1 hall units {team}") == expected
+    }
+  })
+}

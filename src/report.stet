@@ -3,9 +3,10 @@ import hexsight { Cover, Range, Sight }
 import hexsight/board { Board }
 import hexsight/hex { Cell }
 import hexsight/picture
-import hexsight/skirmish { Unit }
+import hexsight/skirmish { Occupant, Unit }
 
-const legend = "@ viewer   . exposed   1 light, 2 medium, 3 heavy cover   blank: hidden"
+const view_legend = "@ viewer   . exposed   1 light, 2 medium, 3 heavy cover   blank: hidden"
+const fog_legend = "@ team   ! enemy   . seen   blank: hidden"
 
 table mark(cover: Cover?) -> Char {
   none           => ' '
@@ -15,10 +16,29 @@ table mark(cover: Cover?) -> Char {
   some(:heavy)   => '3'
 }
 
-// The map, with a mark in each visible cell, and numbers for its columns and rows.
+table fog_mark(occupant: Occupant?) -> Char {
+  none          => ' '
+  some(:nobody) => '.'
+  some(:friend) => '@'
+  some(:enemy)  => '!'
+}
+
+// The map, with a mark in each visible cell.
 pub fn drawing(map: Board, viewer: Cell, range: Range? = none) -> Text {
   seen = hexsight.view(map, viewer, range)
   marked = picture.draw_marked(map, cell => if cell == viewer { '@' } else { mark(seen.get(cell)) })
+  numbered(map, marked, view_legend)
+}
+
+// The map as one team's player may see it.
+pub fn fog(map: Board, units: [Unit], team: Str, range: Range?) -> Text {
+  seen = skirmish.seen_by(map, units, team, range)
+  known = skirmish.known_map(map, seen)
+  numbered(known, picture.draw_marked(known, cell => fog_mark(seen.get(cell))), fog_legend)
+}
+
+// A picture of the map, with numbers for its columns and rows, and a legend below.
+fn numbered(map: Board, marked: Str, legend: Str) -> Text {
   margin = "{map.rows - 1}".size
 
   // A cell has room for only three digits above it.

@@ -1,5 +1,5 @@
 import ../board { Barrier }
-import ./boards { Plan, cells_of, scatter }
+import ./boards { Battle, Plan, Post, cells_of, scatter }
 import ../hex { Side }
 import ./model
 
@@ -18,23 +18,23 @@ fn write_ending_at(edit line: List<Char>, last: Int, number: Int) {
   for at, digit in digits { line[last + 1 - digits.size + at] = digit }
 }
 
-// A model of the drawing, which paints one cell at a time on a blank sheet. `margin` is the number
-// of digits in the last row's number.
-fn painted(map: Board, viewer: Cell, margin: Int) -> Text {
-  walls = model.walls_of(map)
+// A model of a drawing, which paints one cell at a time on a blank sheet. `margin` is the number of
+// digits in the last row's number.
+fn paint(
+  map: Board,
+  margin: Int,
+  mark_of: fn(Cell) -> Char,
+  shows: fn(Cell, Side) -> Bool,
+) -> Text {
   var sheet = List.filled(2 * map.rows + 2, List.filled(margin + 4 * map.columns + 4, Char(' ')))
   for cell in cells_of(map) {
     line = 2 * cell.row + 2
     at = margin + 3 + 4 * cell.column + 2 * (cell.row % 2)
     if cell.row == 0 { write_ending_at(edit sheet[0], at, cell.column % 1000) }
     write_ending_at(edit sheet[line], margin - 1, cell.row)
-    sheet[line][at] = match model.look(walls, viewer, cell) {
-      _ if cell == viewer => '@'
-      :visible(cover) => ".123".char_list()[Int(cover)]
-      :hidden => ' '
-    }
-
+    sheet[line][at] = mark_of(cell)
     for side in Side.all {
+      if not shows(cell, side) { continue }
       (down, across, wall) = stroke(side)
       sheet[line + down][at + across] = match map.barrier(cell.edge(side)) {
         :nothing => ' '
@@ -45,8 +45,23 @@ fn painted(map: Board, viewer: Cell, margin: Int) -> Text {
     }
   }
 
-  lines = sheet.map(line => "{line.map(char => "{char}").join("").trim_end()}\n")
-  lines.join("") + "@ viewer   . exposed   1 light, 2 medium, 3 heavy cover   blank: hidden\n"
+  sheet.map(line => "{line.map(char => "{char}").join("").trim_end()}\n").join("")
+}
+
+fn painted(map: Board, viewer: Cell, margin: Int) -> Text {
+  walls = model.walls_of(map)
+  sheet = paint(
+    map,
+    margin,
+    cell => match model.look(walls, viewer, cell) {
+      _ if cell == viewer => '@'
+      :visible(cover) => ".123".char_list()[Int(cover)]
+      :hidden => ' '
+    },
+    (_, _) => true,
+  )
+
+  sheet + "@ viewer   . exposed   1 light, 2 medium, 3 heavy cover   blank: hidden\n"
 }
 
 test "a drawing agrees with the model" (plan: Plan, column: u8, row: u8) {
@@ -102,4 +117,62 @@ test "a listing names each grade of cover, and leaves out hidden cells" {
   expect listing(yard(), Cell(0, 0)).lines().join("; ")
     == "0,0 exposed; 1,0 exposed; 2,0 exposed; 0,1 exposed; 1,1 medium; 4,1 medium; 5,1 heavy; "
       + "6,1 heavy; 0,2 medium; 1,2 exposed; 2,2 light; 3,2 medium"
+}
+
+test "a team's picture agrees with the model" (battle: Battle) {
+  (map, units, range) = battle.build()
+  seen = model.seen_by(map, units, "blue", range)
+  sheet = paint(
+    map,
+    1,
+    cell => if seen.get(cell) is some(occupant) { ".@!".char_list()[Int(occupant)] } else { ' ' },
+    (cell, side) => seen.has(cell) or not map.has(cell.neighbor(side)),
+  )
+
+  expect fog(map, units, "blue", range) == sheet + "@ team   ! enemy   . seen   blank: hidden\n"
+}
+
+test "a team's picture is the same wherever unseen enemies stand" (battle: Battle) {
+  (map, units, range) = battle.build()
+  seen = model.seen_by(map, units, "blue", range)
+  in_sight = units.filter(unit => seen.has(unit.cell))
+  lurkers = cells_of(map)
+    .filter(cell => not seen.has(cell))
+    .map(cell => Unit { name: "{cell}", team: "red", cell })
+  expected = fog(map, units, "blue", range)
+  expect fog(map, in_sight, "blue", range) == expected
+  expect fog(map, lurkers + in_sight, "blue", range) == expected
+}
+
+test "a team's picture is the same whatever is inside a sealed room" (
+  battle: Battle,
+  is_inside: [Bool; 49],
+  seed: u32,
+  guests: [Post; 4],
+) {
+  (start, everyone, range) = battle.build()
+  room = cells_of(start).filter(cell => is_inside[7 * cell.row + cell.column])
+  units = everyone.filter(unit => unit.team != "blue" or not room.has(unit.cell))
+
+  // Seal the room on both maps, and furnish it differently on the second.
+  furniture = scatter(start.columns, start.rows, clutter: 50, seed)
+  var one = copy start, other = copy start
+  for cell in room {
+    for side in Side.all {
+      edge = cell.edge(side)
+      if not start.is_inner(edge) { continue }
+      if room.has(cell.neighbor(side)) {
+        other.place(edge, furniture.barrier(edge))
+      } else if not start.barrier(edge).blocks_sight {
+        one.place(edge, :closed_door)
+        other.place(edge, :closed_door)
+      }
+    }
+  }
+
+  inside = guests
+    .map(post => post.unit_on(start))
+    .filter(unit => unit.team != "blue" and room.has(unit.cell))
+  outside = units.filter(unit => not room.has(unit.cell))
+  expect fog(other, inside + outside, "blue", range) == fog(one, units, "blue", range)
 }
