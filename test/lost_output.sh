@@ -3,6 +3,7 @@
 set -eu
 
 printf '%s\n' ' / \' '| . |' ' \ /' > cell
+printf '%s\n' 'a x 0,0' 'b y 0,0' > units
 
 # The caller has redirected standard output to where it's lost.
 expect_complaint() {
@@ -12,7 +13,8 @@ expect_complaint() {
   grep -q '^hexsight: the output is incomplete: ' error
 }
 
-for command in 'view cell 0,0' 'list cell 0,0' 'look cell 0,0 0,0' --help 'help view'; do
+for command in 'view cell 0,0' 'list cell 0,0' 'look cell 0,0 0,0' 'contacts cell units' \
+    'fog cell units x' --help 'help view'; do
   # It's only open for reading.
   expect_complaint $command 1< cell
 

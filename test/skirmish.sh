@@ -1,0 +1,46 @@
+#!/bin/sh
+# Runs the built program, $PROGRAM, on a large skirmish. It starts in an empty folder.
+set -eu
+
+# An open field of 1,000 by 1,000 cells.
+awk 'function repeat(text, n,  all) { while (n-- > 0) all = all text; return all }
+BEGIN {
+  n = 1000
+  cells = "|" repeat(" .  ", n - 1) " . |"
+  gap = repeat(" ", 4 * n - 1)
+  print repeat(" / \\", n)
+  for (row = 0; row < n; row++) {
+    print (row % 2 ? "  " : "") cells
+    if (row == n - 1) print "  " repeat(" \\ /", n)
+    else if (row % 2) print " /" gap "/"
+    else print " \\" gap "\\"
+  }
+}' > field
+
+# 1,600 blue units, 25 cells apart, each with a red one 10 cells to its east.
+awk 'BEGIN {
+  for (row = 12; row < 1000; row += 25) for (column = 12; column < 1000; column += 25) {
+    print "b" column "-" row, "blue", column "," row
+    print "r" column "-" row, "red", column + 10 "," row
+  }
+}' > units
+
+# Counts a mark in a drawing, leaving out its legend.
+marks() { sed '$d' drawing | tr -cd "$1" | wc -c; }
+
+# There are 331 cells within 10 steps of a cell.
+test "$("$PROGRAM" list field 500,500 --range 10 | wc -l)" -eq 331
+"$PROGRAM" view field 500,500 --range 10 > drawing
+test "$(marks .)" -eq 330
+
+"$PROGRAM" contacts field units --range 10 > found
+test "$(wc -l < found)" -eq 1600
+test "$(tail -n 1 found)" = "b987-987 exposed r987-987 exposed 10"
+"$PROGRAM" contacts field units --range 9 > found
+test ! -s found
+
+"$PROGRAM" fog field units blue --range 10 > drawing
+test "$(wc -l < drawing)" -eq 2003
+test "$(marks @)" -eq 1600
+test "$(marks !)" -eq 1600
+test "$(marks .)" -eq $((1600 * 329))
