@@ -81,8 +81,9 @@ pub fn Ray.is_clear_nearby(self, map: Board) -> Bool {
   true
 }
 
-// The side by which the ray leaves a cell. It's the one ahead, unless the ray misses that.
-fn Ray.exit(self, cell: Cell, ahead: Side) -> Side {
+// The side by which the ray leaves a cell. It's the one ahead, unless the ray misses that. A view
+// takes half as long again if this isn't inlined.
+inline fn Ray.exit(self, cell: Cell, ahead: Side) -> Side {
   proved require fits(@from) and fits(@to) and fits(cell)
 
   claim if faces(course(self), ahead) and passes_through(self, cell) {
