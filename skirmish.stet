@@ -4,7 +4,9 @@ pub module
 import ./board { Board, Problem }
 import ./hex { Cell, Edge, Side }
 import ./hexsight { Cover, Range, can_see, shelter }
-import ./src/rules { all_on, are_in_contact, describes, known_barrier, occupant_of, sees }
+import ./src/rules {
+  all_on, are_in_contact, describes, known_barrier, occupant_at, occupant_of, sees, team_sees,
+}
 import ./src/window { Window }
 
 // Units may share a cell, and never block sight.
@@ -70,11 +72,25 @@ pub fn seen_by(map: Board, units: [Unit], team: Str, range: Range? = none) -> Ma
 
   check_cells(map, units)
   var seen = Map<Cell, Occupant>()
-  for unit in units {
+  for at, unit in units {
+    invariant every cell: Cell {
+      seen.get(cell)
+        == if team_sees(map, units[..at], team, cell, range) { Occupant.nobody } else { none }
+    }
+
     if unit.team == team { look_around(edit seen, map, unit.cell, range) }
   }
 
-  for unit in units {
+  for at, unit in units {
+    invariant every cell: Cell {
+      seen.get(cell)
+        == if team_sees(map, units, team, cell, range) {
+          occupant_at(units[..at], team, cell)
+        } else {
+          none
+        }
+    }
+
     if seen.get(unit.cell) is some(:nobody | :friend) {
       seen[unit.cell] = if unit.team == team { :friend } else { :enemy }
     }
@@ -90,15 +106,58 @@ pub fn known_map(map: Board, seen: Map<Cell, Occupant>) -> Board {
 
   var known = Board(map.columns, map.rows)
   for cell, _ in seen {
-    for side in Side.all {
-      edge = cell.edge(side)
+    invariant known.columns == map.columns and known.rows == map.rows
+    invariant every edge: Edge {
       if map.is_inner(edge) {
-        known.place(edge, map.barrier(edge)) catch _ { panic("an inner edge can hold anything") }
+        known.barrier(edge)
+          == if [edge.cell, edge.flipped().cell].any(end => seen.has(end) and not _rest.has(end)) {
+            map.barrier(edge)
+          } else {
+            :nothing
+          }
       }
     }
+
+    copy_edges(edit known, map, cell)
   }
 
   known
+}
+
+fn copy_edges(edit known: Board, map: Board, cell: Cell) {
+  proved require known.columns == map.columns and known.rows == map.rows
+
+  claim known.columns == map.columns and known.rows == map.rows
+  claim every edge: Edge {
+    if map.is_inner(edge) {
+      known.barrier(edge)
+        == if edge.cell == cell or edge.flipped().cell == cell {
+          map.barrier(edge)
+        } else {
+          (old known).barrier(edge)
+        }
+    }
+  }
+
+  for done, side in Side.all {
+    invariant known.columns == map.columns and known.rows == map.rows
+    invariant every edge: Edge {
+      if map.is_inner(edge) {
+        known.barrier(edge)
+          == if (edge.cell == cell and Int(edge.side) < done)
+              or (edge.flipped().cell == cell and Int(edge.flipped().side) < done) {
+                map.barrier(edge)
+              } else {
+                (old known).barrier(edge)
+              }
+      }
+    }
+
+    edge = cell.edge(side)
+    if map.is_inner(edge) {
+      known.place(edge, map.barrier(edge)) catch _ { panic("an inner edge can hold anything") }
+    }
+  }
 }
 
 // Adds the cells that the viewer sees. This is quicker than a view, as it works out no cover, and
@@ -107,9 +166,31 @@ fn look_around(edit seen: Map<Cell, Occupant>, map: Board, viewer: Cell, range: 
     fails Problem {
   proved require map.has(viewer)
 
+  claim succeeds
+  claim every cell: Cell {
+    seen.get(cell)
+      == if not (old seen).has(cell) and map.has(cell) and sees(map, viewer, cell, range) {
+        Occupant.nobody
+      } else {
+        (old seen).get(cell)
+      }
+  }
+
   window = Window(map, viewer, range)
   for row in window.top..window.bottom {
     for column in window.left..window.right {
+      invariant every cell: Cell {
+        seen.get(cell)
+          == if (cell.row < row or (cell.row == row and cell.column < column))
+              and not (old seen).has(cell)
+              and map.has(cell)
+              and sees(map, viewer, cell, range) {
+                Occupant.nobody
+              } else {
+                (old seen).get(cell)
+              }
+      }
+
       target = Cell(column, row)
       if not seen.has(target) and can_see(map, viewer, target, range) { seen[target] = :nobody }
     }

@@ -6,8 +6,8 @@ part proofs/walk
 
 import ../board { Board }
 import ./geometry {
-  Vector, across, along, course, crosses, crosses_nothing, crosses_nothing_nearby, is_right_of,
-  is_sealed, progress, reach, way,
+  Vector, across, along, course, crosses, crosses_nothing, crosses_nothing_nearby, is_nearby,
+  is_right_of, is_sealed, progress, reach, steps_between, way,
 }
 import ../hex { Cell, Edge, Point, Side, clockwise, corner, counterclockwise, opposite, step }
 
@@ -72,12 +72,21 @@ pub fn Ray.is_clear_nearby(self, map: Board) -> Bool {
 
   ahead = heading(@direction())
   var cell = @from
+  proof sets_out(map, self)
   while cell != @to and @from.distance(cell) <= 1 {
+    invariant reaches(map, self, cell)
+    decreases progress(self, @to) - progress(self, cell)
+
     side = @exit(cell, ahead)
+    spec next = cell.neighbor(side)
+    proof steps_on(self, cell, side, next)
+    prove is_nearby(@from, Edge { cell, side })
     if map.barrier(cell.edge(side)).blocks_sight { return false }
+    proof stays_clear(map, self, cell, side, next)
     cell = cell.neighbor(side)
   }
 
+  proof gets_away(map, self, cell)
   true
 }
 

@@ -307,3 +307,71 @@ pub proof fn arrives(map: Board, ray: Ray) {
 
   claim crosses_nothing(map, ray)
 }
+
+// The first cell and the six around it are the only ones on a ray that are at most a step along it.
+proof fn near_means_early(ray: Ray, cell: Cell) {
+  require passes_through(ray, cell) and 0 <= progress(ray, cell)
+
+  claim (steps_between(ray.from, cell) <= 1) == (progress(ray, cell) <= 3 * reach(course(ray)))
+
+  apart = way(ray.from, cell)
+  if progress(ray, cell) <= 3 * reach(course(ray)) {
+    prove across(course(ray), apart.x, apart.y).abs() < 2 * reach(course(ray)) by { cases ray.lane }
+    is_near(course(ray), apart.x, apart.y)
+  } else if steps_between(ray.from, cell) <= 1 {
+    prove cell == ray.from or is_step(ray.from, side_toward(apart), cell)
+    prove advance(course(ray), side_toward(apart)) <= 3 * reach(course(ray))
+  }
+}
+
+proof fn nearby_steps_come_first(ray: Ray, cell: Cell, start: Cell, side: Side, end: Cell) {
+  require passes_through(ray, cell) and 0 <= progress(ray, cell)
+  require steps_between(ray.from, cell) > 1
+  require is_exit(course(ray), drift(ray, start), side) and is_step(start, side, end)
+  require 0 <= progress(ray, start)
+  require steps_between(ray.from, start) <= 1 or steps_between(ray.from, end) <= 1
+
+  claim progress(ray, start) < progress(ray, end) <= progress(ray, cell)
+
+  measures_add_up(ray, start, end)
+  an_exit_leads_on(course(ray), drift(ray, start), side)
+  near_means_early(ray, cell)
+  near_means_early(ray, start)
+  near_means_early(ray, end)
+  if progress(ray, cell) <= progress(ray, end) { skips_no_cell(ray, start, side, end, cell) }
+}
+
+proof fn nearby_edges_come_first(ray: Ray, cell: Cell, edge: Edge, beyond: Cell) {
+  require passes_through(ray, cell) and 0 <= progress(ray, cell)
+  require steps_between(ray.from, cell) > 1
+  require is_step(edge.cell, edge.side, beyond) and crosses(ray, edge) and is_nearby(ray.from, edge)
+
+  claim crosses_before(ray, edge, cell)
+
+  measures_add_up(ray, edge.cell, beyond)
+  crossed_one_way(ray, edge, beyond)
+  prove way(ray.from, beyond).x == way(ray.from, edge.cell).x + step(edge.side).x
+  prove way(ray.from, beyond).y == way(ray.from, edge.cell).y + step(edge.side).y
+  if is_exit(course(ray), drift(ray, edge.cell), edge.side) {
+    nearby_steps_come_first(ray, cell, edge.cell, edge.side, beyond)
+  } else {
+    nearby_steps_come_first(ray, cell, beyond, opposite(edge.side), edge.cell)
+  }
+}
+
+// A ray that has arrived, or is two steps from its first cell, has no nearby edge left to cross.
+pub proof fn gets_away(map: Board, ray: Ray, cell: Cell) {
+  require reaches(map, ray, cell) and (cell == ray.to or steps_between(ray.from, cell) > 1)
+
+  claim crosses_nothing_nearby(map, ray)
+
+  if cell != ray.to {
+    prove every edge: Edge {
+      if map.has(edge.cell) and is_nearby(ray.from, edge) and crosses(ray, edge) {
+        crosses_before(ray, edge, cell)
+      }
+    } by {
+      nearby_edges_come_first(ray, cell, edge, edge.cell.neighbor(edge.side))
+    }
+  }
+}
