@@ -6,13 +6,14 @@ import ./geometry {
 import ../hex { Cell, Edge, Point }
 import ./ray { Lane, Ray }
 import ./rules { blocked_within, is_open }
-import ../hexsight { Sight, can_see, look }
+import ../hexsight { Range, Sight, can_see, look }
 
-pub proof fn both_directions_agree(map: Board, a: Cell, b: Cell) {
+pub proof fn both_directions_agree(map: Board, a: Cell, b: Cell, range: Range?) {
   require map.has(a) and map.has(b)
 
-  claim can_see(map, a, b) == can_see(map, b, a)
-  claim look(map, a, b) == look(map, b, a)
+  claim can_see(map, a, b, range) == can_see(map, b, a, range)
+  claim look(map, a, b, range) == look(map, b, a, range)
+  claim a.distance(b) == b.distance(a)
 
   lanes_run_both_ways(map, a, b, 0)
   flanks_agree(map, a, b, 3)
