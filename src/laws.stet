@@ -1,12 +1,12 @@
 // What a player relies on, stated about the library's own calls.
 import ../board { Board }
 import ./geometry {
-  course, crosses, crosses_nothing, is_right_of, is_sealed, is_shut, progress, reach,
+  course, crosses, crosses_nothing, is_nearby, is_right_of, is_sealed, is_shut, progress, reach,
 }
 import ../hex { Cell, Edge, Point }
 import ./ray { Lane, Ray }
-import ./rules { blocked_within, is_open }
-import ../hexsight { Range, Sight, can_see, look }
+import ./rules { blocked_nearby, blocked_within, is_open, is_open_nearby }
+import ../hexsight { Range, Sight, can_see, look, shelter }
 
 pub proof fn both_directions_agree(map: Board, a: Cell, b: Cell, range: Range?) {
   require map.has(a) and map.has(b)
@@ -45,6 +45,36 @@ pub proof fn doors_are_walls_or_nothing(one: Board, other: Board, a: Cell, b: Ce
   // Neither map gives less protection than the other.
   shutting_never_exposes(one, other, a, b)
   shutting_never_exposes(other, one, a, b)
+}
+
+// A cell has a grade of shelter just when it's visible, and never a higher one than its cover.
+pub proof fn shelter_is_never_more_than_cover(map: Board, a: Cell, b: Cell, range: Range?) {
+  require map.has(a) and map.has(b)
+
+  claim (shelter(map, a, b, range) is none) == (look(map, a, b, range) is :hidden)
+  claim if shelter(map, a, b, range) is some(grade) {
+    protection(:visible(grade)) <= protection(look(map, a, b, range))
+  }
+
+  flanks_agree(map, a, b, 3)
+  nearby_walls_block_less(map, b, a, 3)
+}
+
+// No wall or door that's farther from a cell changes its shelter, unless it hides the cell.
+pub proof fn only_nearby_walls_shelter(one: Board, other: Board, a: Cell, b: Cell) {
+  require agree_around(one, other, b) and one.has(a) and one.has(b)
+  require can_see(one, a, b) and can_see(other, a, b)
+
+  claim shelter(one, a, b) == shelter(other, a, b)
+
+  nearby_flanks_agree(one, other, b, a, 3)
+}
+
+// The maps are the same size, and have the same edges shut on this cell and the six around it.
+pub spec fn agree_around(one: Board, other: Board, cell: Cell) -> Bool {
+  one.columns == other.columns and one.rows == other.rows and every edge: Edge {
+    if is_nearby(cell, edge) { is_shut(one, edge) == is_shut(other, edge) }
+  }
 }
 
 // The maps are the same size, and each edge that's shut on the first is shut on the second.
@@ -127,4 +157,28 @@ proof fn flanks_stay_blocked(before: Board, after: Board, a: Cell, b: Cell, dist
 
   lanes_stay_blocked(before, after, a, b, distance)
   if distance > 0 { flanks_stay_blocked(before, after, a, b, distance - 1) }
+}
+
+proof fn nearby_walls_block_less(map: Board, a: Cell, b: Cell, distance: Int) {
+  require 0 <= distance <= 3
+
+  claim blocked_nearby(map, a, b, distance) <= blocked_within(map, a, b, distance)
+
+  prove every lane: Lane {
+    if is_open(map, a, b, lane) { is_open_nearby(map, a, b, lane) }
+  }
+
+  if distance > 0 { nearby_walls_block_less(map, a, b, distance - 1) }
+}
+
+proof fn nearby_flanks_agree(one: Board, other: Board, a: Cell, b: Cell, distance: Int) {
+  require agree_around(one, other, a) and 0 <= distance <= 3
+
+  claim blocked_nearby(one, a, b, distance) == blocked_nearby(other, a, b, distance)
+
+  prove every lane: Lane {
+    is_open_nearby(one, a, b, lane) == is_open_nearby(other, a, b, lane)
+  }
+
+  if distance > 0 { nearby_flanks_agree(one, other, a, b, distance - 1) }
 }

@@ -4,13 +4,14 @@ part proofs/turning
 
 import ../board { Board }
 import ./geometry {
-  Vector, across, along, course, crosses, crosses_nothing, is_right_of, is_shut, progress, reach,
-  way,
+  Vector, across, along, course, crosses, crosses_nothing, crosses_nothing_nearby, is_nearby,
+  is_right_of, is_shut, progress, reach, steps_between, steps_over, way,
 }
 import ../hex { Cell, Edge, Point, Side, clockwise, corner, counterclockwise, opposite, step }
-import ./ray { Lane, Ray, arrives, goes_on, reaches, sets_out, way_out }
-import ./rules { blocked_within, is_open }
-import ../hexsight { can_see, look }
+import ./laws { both_directions_agree }
+import ./ray { Lane, Ray, arrives, gets_away, goes_on, reaches, sets_out, way_out }
+import ./rules { blocked_nearby, blocked_within, is_open, is_open_nearby }
+import ../hexsight { Range, can_see, look, shelter }
 
 // One of the twelve ways to lay a hexagon on itself. `east` is where its east side ends up.
 pub data Symmetry { east: Side, is_mirrored: Bool }
@@ -73,14 +74,20 @@ pub proof fn turning_changes_no_answer(
   new_a: Cell,
   new_b: Cell,
   symmetry: Symmetry,
+  range: Range?,
 ) {
   require one.has(a) and one.has(b) and other.has(new_a) and other.has(new_b)
   require coincide(one, a, other, new_a, symmetry)
   require carries(symmetry, way(a, b), way(new_a, new_b))
 
-  claim can_see(one, a, b) == can_see(other, new_a, new_b)
-  claim look(one, a, b) == look(other, new_a, new_b)
+  claim a.distance(b) == new_a.distance(new_b)
+  claim can_see(one, a, b, range) == can_see(other, new_a, new_b, range)
+  claim look(one, a, b, range) == look(other, new_a, new_b, range)
+  claim shelter(one, b, a, range) == shelter(other, new_b, new_a, range)
 
+  keeps_steps(symmetry, way(a, b), way(new_a, new_b))
+  both_directions_agree(one, a, b, range)
+  both_directions_agree(other, new_a, new_b, range)
   lanes_turn(one, a, b, other, new_a, new_b, symmetry, 0)
   flanks_turn(one, a, b, other, new_a, new_b, symmetry, 3)
 }

@@ -31,6 +31,12 @@ proof fn keeps_reach(symmetry: Symmetry, d: Vector, new_d: Vector) {
   claim reach(new_d) == reach(d)
 }
 
+proof fn keeps_steps(symmetry: Symmetry, v: Vector, new_v: Vector) {
+  require carries(symmetry, v, new_v)
+
+  claim steps_over(new_v.x, new_v.y) == steps_over(v.x, v.y)
+}
+
 // A mirror swaps a ray's left and right.
 spec fn carries_ray(symmetry: Symmetry, ray: Ray, image: Ray) -> Bool {
   carries(symmetry, course(ray), course(image))
@@ -98,6 +104,11 @@ proof fn keeps_crossings(symmetry: Symmetry, ray: Ray, edge: Edge, image: Ray, n
   keeps_measures(symmetry, d, new_d, vector(step(edge.side)), vector(step(new_edge.side)))
 }
 
+// Cover counts every wall, and shelter only nearby ones. The same walk serves for both.
+spec fn gets_through(map: Board, ray: Ray, is_local: Bool) -> Bool {
+  if is_local { crosses_nothing_nearby(map, ray) } else { crosses_nothing(map, ray) }
+}
+
 // The image has come as far as `new_cell`, which lies on `cell`. Its next edge is the image of one
 // that the clear ray crosses, so that's open too, and both next cells are on their maps.
 proof fn follows(
@@ -108,16 +119,20 @@ proof fn follows(
   other: Board,
   image: Ray,
   new_cell: Cell,
+  is_local: Bool,
 ) {
   require coincide(one, ray.from, other, image.from, symmetry) and carries_ray(symmetry, ray, image)
-  require crosses_nothing(one, ray) and one.has(cell) and reaches(other, image, new_cell)
+  require gets_through(one, ray, is_local) and one.has(cell) and reaches(other, image, new_cell)
   require carries(symmetry, way(ray.from, cell), way(image.from, new_cell))
 
-  claim crosses_nothing(other, image)
+  claim gets_through(other, image, is_local)
   decreases progress(image, image.to) - progress(image, new_cell)
 
+  keeps_steps(symmetry, way(ray.from, cell), way(image.from, new_cell))
   if new_cell == image.to {
     arrives(other, image)
+  } else if is_local and steps_between(image.from, new_cell) > 1 {
+    gets_away(other, image, new_cell)
   } else {
     new_side = way_out(image, new_cell)
     side = turned(inverse(symmetry), new_side)
@@ -127,31 +142,48 @@ proof fn follows(
       side: new_side,
     })
 
+    prove not is_local or is_nearby(ray.from, Edge { cell, side })
     prove not is_shut(one, Edge { cell, side })
     prove not is_shut(other, Edge { cell: new_cell, side: new_side })
     neighbors_stay_neighbors(symmetry, way(ray.from, cell), way(image.from, new_cell), side)
     prove way(ray.from, cell.neighbor(side)) == plus(way(ray.from, cell), step(side))
     prove way(image.from, new_cell.neighbor(new_side))
       == plus(way(image.from, new_cell), step(new_side))
-    follows(symmetry, one, ray, cell.neighbor(side), other, image, new_cell.neighbor(new_side))
+    follows(
+      symmetry,
+      one,
+      ray,
+      cell.neighbor(side),
+      other,
+      image,
+      new_cell.neighbor(new_side),
+      is_local,
+    )
   }
 }
 
-proof fn rays_turn(symmetry: Symmetry, one: Board, ray: Ray, other: Board, image: Ray) {
+proof fn rays_turn(
+  symmetry: Symmetry,
+  one: Board,
+  ray: Ray,
+  other: Board,
+  image: Ray,
+  is_local: Bool,
+) {
   require one.has(ray.from) and other.has(image.from)
   require coincide(one, ray.from, other, image.from, symmetry) and carries_ray(symmetry, ray, image)
 
-  claim crosses_nothing(one, ray) == crosses_nothing(other, image)
+  claim gets_through(one, ray, is_local) == gets_through(other, image, is_local)
 
-  if crosses_nothing(one, ray) {
+  if gets_through(one, ray, is_local) {
     sets_out(other, image)
-    follows(symmetry, one, ray, ray.from, other, image, image.from)
-  } else if crosses_nothing(other, image) {
+    follows(symmetry, one, ray, ray.from, other, image, image.from, is_local)
+  } else if gets_through(other, image, is_local) {
     inverse_carries_back(symmetry, course(ray), course(image))
 
     // The same walk, with the two maps in each other's places.
     sets_out(one, ray)
-    follows(inverse(symmetry), other, image, image.from, one, ray, ray.from)
+    follows(inverse(symmetry), other, image, image.from, one, ray, ray.from, is_local)
   }
 }
 
@@ -171,23 +203,18 @@ proof fn lanes_turn(
   spec new_lane = if symmetry.is_mirrored { -lane } else { lane }
 
   claim is_open(one, a, b, lane) == is_open(other, new_a, new_b, new_lane)
+  claim is_open_nearby(one, a, b, lane) == is_open_nearby(other, new_a, new_b, new_lane)
 
   left = Ray { from: new_a, to: new_b, lane: new_lane, lean: :left }
   right = Ray { from: new_a, to: new_b, lane: new_lane, lean: :right }
-  rays_turn(
-    symmetry,
-    one,
-    Ray { from: a, to: b, lane, lean: :left },
-    other,
-    if symmetry.is_mirrored { right } else { left },
-  )
-  rays_turn(
-    symmetry,
-    one,
-    Ray { from: a, to: b, lane, lean: :right },
-    other,
-    if symmetry.is_mirrored { left } else { right },
-  )
+  old_left = Ray { from: a, to: b, lane, lean: :left }
+  old_right = Ray { from: a, to: b, lane, lean: :right }
+  new_left = if symmetry.is_mirrored { right } else { left }
+  new_right = if symmetry.is_mirrored { left } else { right }
+  rays_turn(symmetry, one, old_left, other, new_left, is_local: false)
+  rays_turn(symmetry, one, old_right, other, new_right, is_local: false)
+  rays_turn(symmetry, one, old_left, other, new_left, is_local: true)
+  rays_turn(symmetry, one, old_right, other, new_right, is_local: true)
 }
 
 proof fn flanks_turn(
@@ -204,6 +231,7 @@ proof fn flanks_turn(
   require carries(symmetry, way(a, b), way(new_a, new_b)) and 0 <= distance <= 3
 
   claim blocked_within(one, a, b, distance) == blocked_within(other, new_a, new_b, distance)
+  claim blocked_nearby(one, a, b, distance) == blocked_nearby(other, new_a, new_b, distance)
 
   // In a mirror, the two lanes at this distance trade places.
   lanes_turn(one, a, b, other, new_a, new_b, symmetry, distance)
