@@ -5,7 +5,8 @@ import ./board { Board, Problem }
 import ./hex { Cell, Edge, Side }
 import ./hexsight { Cover, Range, can_see, shelter }
 import ./src/rules {
-  all_on, are_in_contact, describes, known_barrier, occupant_at, occupant_of, sees, team_sees,
+  all_on, are_in_contact, are_in_order, comes_before, describes, known_barrier, occupant_at,
+  occupant_of, sees, team_sees,
 }
 import ./src/window { Window }
 
@@ -42,10 +43,20 @@ pub fn contacts(map: Board, units: [Unit], range: Range? = none) -> List<Contact
     }
   }
 
+  claim if succeeds { are_in_order(result) }
+  claim never panics
+  claim terminates
+
   check_cells(map, units)
   var found = List<Contact>()
   for first, one in units {
+    invariant are_in_order(found)
+    invariant every contact in found { contact.first < first }
+
     for second in first + 1..units.size {
+      invariant are_in_order(found)
+      invariant every contact in found { comes_before(contact, first, second) }
+
       other = units[second]
       if one.team != other.team
           and shelter(map, other.cell, one.cell, range) is some(first_shelter)
@@ -69,6 +80,9 @@ pub fn seen_by(map: Board, units: [Unit], team: Str, range: Range? = none) -> Ma
       result.get(cell) == occupant_of(map, units, team, cell, range)
     }
   }
+
+  claim never panics
+  claim terminates
 
   check_cells(map, units)
   var seen = Map<Cell, Occupant>()
@@ -103,6 +117,8 @@ pub fn seen_by(map: Board, units: [Unit], team: Str, range: Range? = none) -> Ma
 pub fn known_map(map: Board, seen: Map<Cell, Occupant>) -> Board {
   claim result.columns == map.columns and result.rows == map.rows
   claim every edge: Edge { result.barrier(edge) == known_barrier(map, seen, edge) }
+  claim never panics
+  claim terminates
 
   var known = Board(map.columns, map.rows)
   for cell, _ in seen {

@@ -98,6 +98,17 @@ pub spec fn describes(contact: Contact, map: Board, units: [Unit], range: Range?
     and steps_between(one.cell, other.cell) == contact.distance
 }
 
+pub spec fn comes_before(contact: Contact, first: Int, second: Int) -> Bool {
+  contact.first < first or (contact.first == first and contact.second < second)
+}
+
+// So no pair is listed twice, either.
+pub spec fn are_in_order(contacts: [Contact]) -> Bool {
+  every at in 1..contacts.size {
+    comes_before(contacts[at - 1], contacts[at].first, contacts[at].second)
+  }
+}
+
 pub spec fn team_sees(map: Board, units: [Unit], team: Str, cell: Cell, range: Range?) -> Bool {
   map.has(cell) and any unit in units { unit.team == team and sees(map, unit.cell, cell, range) }
 }
