@@ -1,7 +1,8 @@
 # hexsight
 
-A library that works out sight and cover on a hexagonal game map with walls and doors, and a small
-command that drives it. Both directions always agree, and all of its arithmetic is in whole numbers.
+A library that works out sight, cover and shelter on a hexagonal game map with walls and doors, for
+single cells or for teams of units, and a small command that drives it. Sight and cover always agree
+in both directions, and all of its arithmetic is in whole numbers.
 
 ## The command
 
@@ -36,11 +37,41 @@ $ tmp/main list maps/tower.txt 7,3 --close 8,4,se
 8,3 exposed
 7,4 exposed
 8,4 exposed
+$ tmp/main contacts maps/tower.txt maps/tower_units.txt
+ann exposed orc medium 4
+ann exposed wolf exposed 2
+orc exposed bob exposed 2
+orc exposed wolf exposed 4
+bob exposed wolf light 6
+$ tmp/main fog maps/tower.txt maps/tower_units.txt blue --range 4 --close 8,4,se
+    0   1   2   3   4   5   6   7   8   9  10
+   / \ / \ / \ / \ / \ / \ / \ / \ / \ / \ / \
+0 | .   .   .   .                             |
+   \                                           \
+1   | .   .   ! | .   .                         |
+   /                                           /
+2 | .   .   .   .   .   .   . |               |
+   \                         /                 \
+3   | .   @   .   .   .   . +                   |
+   /                         \         /       /
+4 | .   .   .   .   .   .   . |       | .     |
+   \             /             \ / \ +         \
+5   | .   .   . | .   !   .   .   .   .   .     |
+   /                                           /
+6 | .   .   .   .   .   .   @   .   .   .   . |
+   \ / \ / \ / \ / \ / \ / \ / \ / \ / \ / \ /
+@ team   ! enemy   . seen   blank: hidden
 ```
 
-`--open` and `--close` can be repeated, and never change the file. The exit code is 0 for an answer,
-even "hidden", 1 for a mistake in the map, 2 for a wrong argument or a file that can't be read, and 3
-if output was lost. If the reader of a pipe goes away, as `head` does, it's 141.
+`contacts` prints each pair of units on different teams that see each other, in the file's order:
+the name and shelter of each, and their distance. `fog` draws a picture to hand to one team's
+player. It has the cells that any of the team's units sees, their walls and doors, and the rim. A
+cell that holds both a friend and an enemy shows `!`.
+
+Every command takes `--range N`, `--open` and `--close`. The last two can be repeated, and never
+change the file. The exit code is 0 for an answer, even "hidden" or no contacts, 1 for a mistake in
+the map or the units file, 2 for a wrong argument, a team with no unit or a file that can't be read,
+and 3 if output was lost. If the reader of a pipe goes away, as `head` does, it's 141.
 
 ## Maps
 
@@ -61,6 +92,20 @@ A map file is a picture. This one has two rows of three cells:
 Each cell is a `.`. Midway between two cells there's a space, a wall (`|`, `/` or `\`, as it slants), a
 closed door (`+`) or an open one (`'`). The rim is always a wall.
 
+## Units
+
+A units file has a line `NAME TEAM COLUMN,ROW` for each unit, with one or more spaces between the
+fields.
+
+```
+# Blank lines and lines that begin with # are skipped.
+ann blue 1,3
+orc red  4,5
+```
+
+Names and teams are made of ASCII letters, digits, `-` and `_`, and case matters. No two units have
+the same name. Units may share a cell, and never block sight.
+
 ## The rules
 
 - **Sight.** A target is visible if the line between the two centers is clear of walls and closed
@@ -72,16 +117,23 @@ closed door (`+`) or an open one (`'`). The rim is always a wall.
   line and parallel to it, divide that width evenly. The target is `exposed` if none is blocked, and
   has `light` cover for 1 or 2, `medium` for 3 or 4, and `heavy` for 5 or 6. A wall counts anywhere
   along the way, so both cells have the same cover.
+- **Shelter.** A cell's shelter from one that sees it is the cover that it would have if the only
+  walls and closed doors were those on its own edges and on those of the six cells around it. The
+  rim counts, as it does for cover. Two cells may have different shelter from each other.
+- **Range.** The distance between two cells is the fewest steps from neighbor to neighbor, ignoring
+  walls. With a range, a cell that's farther than that is hidden. Without one, sight is unlimited.
 
 ## The library
 
 Add it to your project with `stet add DIR games/hexsight`, where DIR is this folder. You can then
-import the four modules at its top: hexsight.stet, board.stet, hex.stet and picture.stet.
+import the five modules at its top: hexsight.stet, skirmish.stet, board.stet, hex.stet and
+picture.stet.
 
 ```stet
 import games/hexsight
 import games/hexsight/board { Board }
 import games/hexsight/hex { Cell }
+import games/hexsight/skirmish { Unit }
 
 test "a guard behind a door" {
   var map = Board(8, 5)  // Or picture.parse(text).
@@ -94,33 +146,76 @@ test "a guard behind a door" {
   expect hexsight.can_see(map, Cell(6, 2), Cell(1, 2))
   expect hexsight.view(map, Cell(1, 2)).get(Cell(6, 2)) == :exposed
 }
+
+test "an archer at a corner" {
+  var map = Board(9, 9)
+  map.place(Cell(4, 1).edge(:sw), :wall)
+  archer = Unit { name: "ann", team: "blue", cell: Cell(4, 1) }
+  orc = Unit { name: "orc", team: "red", cell: Cell(4, 7) }
+  expect archer.cell.distance(orc.cell) == 6
+  expect not hexsight.can_see(map, archer.cell, orc.cell, range: 5)
+  expect hexsight.shelter(map, viewer: orc.cell, target: archer.cell) == :medium
+
+  contact = skirmish.contacts(map, [archer, orc])[0]
+  expect contact.first_shelter == :medium and contact.second_shelter == :exposed
+
+  seen = skirmish.seen_by(map, [archer, orc], "red", range: 3)
+  expect seen.get(orc.cell) == :friend and not seen.has(archer.cell)
+  expect skirmish.known_map(map, seen).barrier(Cell(4, 1).edge(:sw)) == :nothing
+}
 ```
 
 A call fails with a `board.Problem` for a cell that's off the map, a change to the rim, or a door that
 isn't there. A map may have up to 100 million rows or columns, which keeps the arithmetic in 64 bits.
-A view follows a line to each cell, so its time grows with the number of cells times the map's longer
-side. From a corner of an open field it takes about 0.05 s for 100 by 100 cells, but 3 s for as many
-in one row, and 50 s for 1,000 by 1,000.
+
+A view follows a line to each cell that's in range. With a range, its time grows with the cube of
+that, whatever the map's size: on open ground it's about 0.3 s for a range of 100. With none, it
+grows with the number of cells times the map's longer side. From a corner of an open field it then
+takes about 0.05 s for 100 by 100 cells, but 3 s for as many in one row, and 50 s for 1,000 by
+1,000. `contacts` considers every pair of units, which takes 4 s for 30,000 of them with a range of
+10. Reading or drawing a map, and `known_map`, always cover all of it, which takes about 0.1 s at
+1,000 by 1,000.
 
 ## What's proved, and what's tested
 
 Proved, for every map and every pair of cells on it:
 
-- Both directions give the same sight and the same cover (src/laws.stet).
+- Both directions give the same sight, cover and distance (src/laws.stet).
 - Nobody sees into or out of a sealed room, whatever its shape.
-- A closed door acts as a wall, and an open one as nothing. Building a wall or closing a door never
-  reveals a cell or takes cover away.
-- Turning, mirroring or moving a map changes no answer (src/symmetry.stet). A turned map is no
-  rectangle, so this is about its copy on another map, with walls where its rim was.
-- All of an empty map is in view (src/open_ground.stet). On any map, two cells see each other if no
-  wall or closed door stands inside the rectangle of rows and columns that they span. They have no
-  cover if that still holds when it's one cell wider all round, with the rim counted as a wall.
-- A cell sees itself, with no cover. Two neighbors are hidden if the edge between them has a wall or a
-  closed door, and otherwise see each other with no cover.
-- Sight and cover are exactly what the rules above say, as src/rules.stet and src/geometry.stet write
-  them down, on cells that are regular hexagons (hexsight.stet). A view has just the visible cells,
-  each with its cover. Given enough memory, these calls always end, never overflow or panic, and
-  refuse only cells that are off the map.
+- For sight and cover, a closed door acts as a wall, and an open one as nothing. Building a wall or
+  closing a door never reveals a cell or takes cover away.
+- Distance is the fewest steps. A range hides the cells that are farther, and changes no other
+  answer (src/distance.stet).
+- Shelter is never more than cover. Of a visible cell, it depends only on which edges of that cell
+  and the six around it have a wall or a closed door.
+- Turning, mirroring or moving a map changes no sight, cover, shelter or distance
+  (src/symmetry.stet). A turned map is no rectangle, so this is about its copy on another map, with
+  walls where its rim was.
+- Range apart, all of an empty map is in view (src/open_ground.stet), and on any map, two cells see
+  each other if no wall or closed door stands inside the rectangle of rows and columns that they
+  span. They have no cover if that still holds when it's one cell wider all round, with the rim
+  counted as a wall.
+- A cell sees itself, with no cover. Two neighbors are hidden if the edge between them has a wall or
+  a closed door, and otherwise, if they're in range, see each other with no cover.
+- Sight, cover and shelter are exactly what the rules above say, as src/rules.stet and
+  src/geometry.stet write them down, on cells that are regular hexagons (hexsight.stet). A view has
+  just the visible cells, each with its cover. Given enough memory, these calls always end, never
+  overflow or panic, and refuse only cells that are off the map.
+
+Proved, for every map and any units on it:
+
+- `contacts` has just the pairs of enemies that see each other, once each and in order, with their
+  shelter and distance. `seen_by` has just the cells that the team sees, with who stands there, and
+  `known_map` has just those cells' walls and doors, and the rim (skirmish.stet). These calls too
+  always end, never panic, and refuse only units that are off the map.
+- `seen_by` shows an enemy exactly when it's in contact with one of the team's units
+  (src/secrecy.stet).
+- What `seen_by` says of each cell, and `known_map` of each edge, is the same wherever unseen
+  enemies stand, and whatever is inside a sealed room that holds none of the team's units. That
+  `fog` draws its picture from those two alone is only tested.
+
+Proved of maps:
+
 - Changing one edge changes no other, and a change that's refused changes nothing (board.stet).
   The rim is always a wall.
 - Changing an edge or reading a map never panics, whatever the edge or the text.
@@ -132,11 +227,14 @@ These are only tested:
   lines for cover lie where the rules put them. The tests compare the answers with a separate model
   that intersects segments, on maps of up to 30 by 30 cells.
 - That a map is read as it's drawn, that any other text is refused, and which line is blamed.
+- How a units file is read, what's refused, and which line is blamed.
+- That the map's size adds no work to a view with a range. It's proved only that the rectangle of
+  cells to look at is at most 2N + 1 across, for a range of N (src/window.stet).
 - The order of a view, and which `Problem` a refusal names.
-- The rest of the command: its drawing, which is compared with a separate model, its lists, doors,
-  messages and exit codes, and the session shown above.
+- The rest of the command: its drawings, which are compared with a separate model, its lists, doors,
+  range, messages and exit codes, and the session shown above.
 - That another project can add the library and run the example above.
 
-Checked at run time: `Board(columns, rows)` panics unless both are from 1 to 100 million. A cell's own
-arithmetic, such as `neighbor` or an edge's `flipped`, panics if it overflows, which takes a cell far
-off any map.
+Checked at run time: `Board(columns, rows)` panics unless both are from 1 to 100 million. A cell's
+own arithmetic, such as `neighbor`, `distance` or an edge's `flipped`, panics if it overflows, which
+takes a cell far off any map. A negative range, passed to the library, panics too.

@@ -139,7 +139,7 @@ test "the commands in README.md print what it shows" with scenarios {
   (_, some(rest)) = readme.utf8_lossy().cut_text("```\n$ ") else panic("it has a session")
   session = rest.cut_text("```").0
   runs = session.split_text("$ ").list()
-  expect runs.size == 3
+  expect runs.size == 5
   with_tool(
     () => for run in runs {
       (command, some(output)) = run.cut('\n') else panic("a command ends its line")
