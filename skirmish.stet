@@ -140,6 +140,7 @@ pub fn known_map(map: Board, seen: Map<Cell, Occupant>) -> Board {
   known
 }
 
+// Copies what stands on the six edges of a cell.
 fn copy_edges(edit known: Board, map: Board, cell: Cell) {
   proved require known.columns == map.columns and known.rows == map.rows
 
