@@ -50,11 +50,7 @@ pub fn contacts(map: Board, units: [Unit], range: Range? = none) -> List<Contact
   check_cells(map, units)
   var found = List<Contact>()
   for first, one in units {
-    invariant are_in_order(found)
-    invariant every contact in found { contact.first < first }
-
     for second in first + 1..units.size {
-      invariant are_in_order(found)
       invariant every contact in found { comes_before(contact, first, second) }
 
       other = units[second]
@@ -157,7 +153,6 @@ fn copy_edges(edit known: Board, map: Board, cell: Cell) {
   }
 
   for done, side in Side.all {
-    invariant known.columns == map.columns and known.rows == map.rows
     invariant every edge: Edge {
       if map.is_inner(edge) {
         known.barrier(edge)

@@ -57,7 +57,6 @@ pub proof fn shelter_is_never_more_than_cover(map: Board, a: Cell, b: Cell, rang
   }
 
   flanks_agree(map, a, b, 3)
-  nearby_walls_block_less(map, b, a, 3)
 }
 
 // No wall or door that's farther from a cell changes its shelter, unless it hides the cell.
@@ -157,18 +156,6 @@ proof fn flanks_stay_blocked(before: Board, after: Board, a: Cell, b: Cell, dist
 
   lanes_stay_blocked(before, after, a, b, distance)
   if distance > 0 { flanks_stay_blocked(before, after, a, b, distance - 1) }
-}
-
-proof fn nearby_walls_block_less(map: Board, a: Cell, b: Cell, distance: Int) {
-  require 0 <= distance <= 3
-
-  claim blocked_nearby(map, a, b, distance) <= blocked_within(map, a, b, distance)
-
-  prove every lane: Lane {
-    if is_open(map, a, b, lane) { is_open_nearby(map, a, b, lane) }
-  }
-
-  if distance > 0 { nearby_walls_block_less(map, a, b, distance - 1) }
 }
 
 proof fn nearby_flanks_agree(one: Board, other: Board, a: Cell, b: Cell, distance: Int) {

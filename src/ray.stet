@@ -80,7 +80,6 @@ pub fn Ray.is_clear_nearby(self, map: Board) -> Bool {
     side = @exit(cell, ahead)
     spec next = cell.neighbor(side)
     proof steps_on(self, cell, side, next)
-    prove is_nearby(@from, Edge { cell, side })
     if map.barrier(cell.edge(side)).blocks_sight { return false }
     proof stays_clear(map, self, cell, side, next)
     cell = cell.neighbor(side)

@@ -29,11 +29,6 @@ pub proof fn an_enemy_shows_just_when_in_contact(
   } by {
     both_directions_agree(map, unit.cell, cell, range)
   }
-
-  if units.find_where(unit => unit.team == team and sees(map, unit.cell, cell, range))
-      is some(friend) {
-    prove are_in_contact(map, units[min(friend, enemy)], units[max(friend, enemy)], range)
-  }
 }
 
 // Enemies may come, go and move as they like among the cells that the team doesn't see.
@@ -51,14 +46,6 @@ pub proof fn unseen_enemies_leave_no_trace(
   }
 
   claim show_the_same(map, seen_by(map, units, team, range), map, seen_by(map, others, team, range))
-
-  prove every cell: Cell {
-    team_sees(map, units, team, cell, range) == team_sees(map, others, team, cell, range)
-  }
-
-  prove every cell: Cell {
-    occupant_of(map, units, team, cell, range) == occupant_of(map, others, team, cell, range)
-  }
 }
 
 // A sealed room that holds none of the team's units may have any walls, doors and enemies in it.
@@ -149,7 +136,6 @@ proof fn rays_keep_out(one: Board, other: Board, room: Set<Cell>, ray: Ray) {
   claim not (room.has(ray.to) and crosses_nothing(one, ray))
 
   sets_out(one, ray)
-  sets_out(other, ray)
   keeps_out(one, other, room, ray, ray.from)
 }
 
@@ -165,7 +151,6 @@ proof fn keeps_out(one: Board, other: Board, room: Set<Cell>, ray: Ray, cell: Ce
 
   if cell == ray.to {
     arrives(one, ray)
-    arrives(other, ray)
   } else {
     side = way_out(ray, cell)
     next = cell.neighbor(side)

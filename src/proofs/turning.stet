@@ -142,7 +142,6 @@ proof fn follows(
       side: new_side,
     })
 
-    prove not is_local or is_nearby(ray.from, Edge { cell, side })
     prove not is_shut(one, Edge { cell, side })
     prove not is_shut(other, Edge { cell: new_cell, side: new_side })
     neighbors_stay_neighbors(symmetry, way(ray.from, cell), way(image.from, new_cell), side)

@@ -316,11 +316,9 @@ proof fn near_means_early(ray: Ray, cell: Cell) {
 
   apart = way(ray.from, cell)
   if progress(ray, cell) <= 3 * reach(course(ray)) {
-    prove across(course(ray), apart.x, apart.y).abs() < 2 * reach(course(ray)) by { cases ray.lane }
     is_near(course(ray), apart.x, apart.y)
   } else if steps_between(ray.from, cell) <= 1 {
     prove cell == ray.from or is_step(ray.from, side_toward(apart), cell)
-    prove advance(course(ray), side_toward(apart)) <= 3 * reach(course(ray))
   }
 }
 
@@ -335,7 +333,6 @@ proof fn nearby_steps_come_first(ray: Ray, cell: Cell, start: Cell, side: Side, 
 
   measures_add_up(ray, start, end)
   an_exit_leads_on(course(ray), drift(ray, start), side)
-  near_means_early(ray, cell)
   near_means_early(ray, start)
   near_means_early(ray, end)
   if progress(ray, cell) <= progress(ray, end) { skips_no_cell(ray, start, side, end, cell) }
@@ -350,8 +347,6 @@ proof fn nearby_edges_come_first(ray: Ray, cell: Cell, edge: Edge, beyond: Cell)
 
   measures_add_up(ray, edge.cell, beyond)
   crossed_one_way(ray, edge, beyond)
-  prove way(ray.from, beyond).x == way(ray.from, edge.cell).x + step(edge.side).x
-  prove way(ray.from, beyond).y == way(ray.from, edge.cell).y + step(edge.side).y
   if is_exit(course(ray), drift(ray, edge.cell), edge.side) {
     nearby_steps_come_first(ray, cell, edge.cell, edge.side, beyond)
   } else {
