@@ -172,7 +172,7 @@ A view follows a line to each cell that's in range. With a range, its time grows
 that, whatever the map's size: on open ground it's about 0.3 s for a range of 100. With none, it
 grows with the number of cells times the map's longer side. From a corner of an open field it then
 takes about 0.05 s for 100 by 100 cells, but 3 s for as many in one row, and 50 s for 1,000 by
-1,000. `contacts` considers every pair of units, which takes 4 s for 30,000 of them with a range of
+1,000. `contacts` considers every pair of units, which takes 5 s for 30,000 of them with a range of
 10. Reading or drawing a map, and `known_map`, always cover all of it, which takes about 0.1 s at
 1,000 by 1,000.
 
