@@ -1,9 +1,11 @@
 # Notes
 
 ## Open questions
-- **What else may be in a units file's line?** The ticket speaks only of spaces between the fields.
-  We also skip spaces before the first and white space after the last, and refuse a tab between two.
-  The alternative is to refuse all of those, or to take a tab as a space.
+- **May `--nearest` name an enemy that the team doesn't see?** The ticket says that an enemy is a
+  unit of any other team. But the lines are part of the picture that a player is handed, and naming
+  a hidden enemy and its cell would break rule 9. We keep that rule: only enemies that the picture
+  shows are named, and with none in sight the line says `no enemy`. All of the ticket's cases agree.
+  The alternative is to exempt these lines from rule 9, and keep them from the players.
 
 ## Rules that must always hold
 1. If I can see you, you can see me, and we have the same cover from each other.
@@ -19,8 +21,10 @@
 8. Only walls and closed doors on a cell and the six around it shelter it. Shelter is never more
    than cover, and turning or mirroring the map changes no shelter or distance.
 9. A team's picture gives nothing away: it's the same wherever unseen enemies stand, and whatever is
-   inside a sealed room that holds none of its units.
+   inside a sealed room that holds none of its units. That includes the lines of `--nearest`.
 10. An enemy shows in a team's picture exactly when it's in contact with one of the team's units.
+11. `--nearest` only adds lines. All that comes before them is what `fog` prints without it.
+12. Each of the team's units gets exactly one such line, and a teammate is never named as its enemy.
 
 ## Other rules
 - A cell sees itself, with no cover, and is part of its own view.
@@ -29,10 +33,14 @@
 - Above a drawing, only the last three digits of each column's number are shown.
 - A map or units file that isn't UTF-8 counts as a file that can't be read, and not as a mistake in
   it, even if the bytes at fault are in a comment.
+- In a units file, spaces before a line's first field and white space after its last are skipped. A
+  tab between two fields is refused.
 - A map's top wall sets its width, and the first line with a mistake is the one that's reported. If a
   line is missing or extra, so that rows and lines of edges don't pair up, no line is named.
 - The command's range may have any number of digits. If it's given twice, the last one counts.
 - Of several mistakes, the command reports the first in this order: the form of its arguments, the
   map, the doors, the units file, the team.
-- A team's name may begin with `-`. If it's also one of the command's options, it has to follow `--`.
+- A team's name may begin with `-`. If it's also one of the command's options, such as `--nearest`,
+  it has to follow `--`.
 - To the library, a team with no units is no mistake, and sees nothing.
+- A unit's nearest enemy may be one that only a teammate sees, and so may be farther than the range.
