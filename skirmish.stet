@@ -26,6 +26,11 @@ pub data Contact {
 // Who stands in a cell, to a team that sees it. A cell that holds both kinds counts as an enemy's.
 pub type Occupant = nobody | friend | enemy
 
+// One of a team's units, and its nearest enemy, or none if the team sees no enemy. This holds units
+// and not their positions in the list, which would tell of the unseen ones before them.
+pub data Nearest { unit: Unit, threat: Threat? }
+pub data Threat { enemy: Unit, distance: Int }
+
 // Every contact, in order of the first unit and then the second. Fails if a unit is off the map.
 pub fn contacts(map: Board, units: [Unit], range: Range? = none) -> List<Contact> fails Problem {
   claim succeeds == all_on(map, units)
@@ -134,6 +139,27 @@ pub fn known_map(map: Board, seen: Map<Cell, Occupant>) -> Board {
   }
 
   known
+}
+
+// Each of the team's units, in order, with the nearest of the enemies in the cells that `seen_by`
+// found. Others don't count, as naming one would give it away. Fails if a unit is off the map.
+pub fn nearest_enemies(
+  map: Board,
+  units: [Unit],
+  team: Str,
+  seen: Map<Cell, Occupant>,
+) -> List<Nearest> fails Problem {
+  check_cells(map, units)
+  enemies = units.filter(unit => unit.team != team and seen.has(unit.cell))
+  units
+    .filter(unit => unit.team == team)
+    .map(unit => Nearest { unit, threat: nearest_to(unit.cell, enemies) })
+}
+
+// Of enemies that are equally near, this chooses the first.
+fn nearest_to(cell: Cell, enemies: [Unit]) -> Threat? {
+  enemy = try enemies.min_by(other => cell.distance(other.cell))
+  Threat { enemy, distance: cell.distance(enemy.cell) }
 }
 
 // Copies what stands on the six edges of a cell.

@@ -45,6 +45,7 @@ test "a unit off the map is refused, even if it has no enemy" {
   stray = each(unit("blue", 3, 0), unit("red", Int.min_value(), Int.max_value()))
   expect contacts(Board(3, 3), [unit("blue", 0, 0), stray]) fails :off_map(_)
   expect seen_by(Board(3, 3), [unit("blue", 0, 0), stray], "blue") fails :off_map(_)
+  expect nearest_enemies(Board(3, 3), [unit("blue", 0, 0), stray], "blue", Map()) fails :off_map(_)
 }
 
 test "what a team sees agrees with the model" (battle: Battle) {
@@ -90,4 +91,35 @@ test "the size of the map adds no work to what a team sees within a range" {
   units =
     List.filled_by(20_000, index => unit("blue", 3 * (index % 200) + 1, 3 * (index / 200) + 1))
   expect seen_by(Board(1000, 1000), units, "blue", range: 1).size == 7 * units.size
+}
+
+fn threats_to_blue(map: Board, units: [Unit], range: Range? = none) -> List<Threat?> {
+  nearest_enemies(map, units, "blue", seen_by(map, units, "blue", range)).map(line => line.threat)
+}
+
+test "nearest enemies agree with the model, in order" (battle: Battle) {
+  (map, units, range) = battle.build()
+  expect nearest_enemies(map, units, "blue", seen_by(map, units, "blue", range))
+    == model.nearest_enemies(map, units, "blue", range)
+}
+
+test "of enemies that are equally near, the earliest is named" {
+  west = unit("wild", 1, 0)
+  east = unit("red", 5, 0)
+  (first, second) = each((west, east), (east, west))
+  expect threats_to_blue(Board(7, 1), [unit("red", 0, 0), first, unit("blue", 3, 0), second])
+    == [Threat { enemy: first, distance: 2 }]
+}
+
+test "an enemy is named only if some unit of the team sees it" {
+  var map = Board(6, 1)
+  map.place(Cell(3, 0).edge(:e), :closed_door)
+  scout = unit("blue", 3, 0)
+  lurker = unit("red", 4, 0)
+  far = unit("red", 0, 0)
+  expect threats_to_blue(map, [scout, lurker]) == [none]
+  expect threats_to_blue(map, [scout, lurker, far]) == [Threat { enemy: far, distance: 3 }]
+  expect threats_to_blue(map, [scout, lurker, far], range: 2) == [none]
+  expect threats_to_blue(map, [scout, lurker, far, unit("blue", 4, 0)], range: 0)
+    == [Threat { enemy: lurker, distance: 1 }, Threat { enemy: lurker, distance: 0 }]
 }

@@ -4,7 +4,7 @@ import ../board { Board }
 import ./boards { cells_of }
 import ../hex { Cell, Side }
 import ../hexsight { Cover, Range, Sight }
-import ../skirmish { Occupant, Unit }
+import ../skirmish { Nearest, Occupant, Threat, Unit }
 
 // Everything is drawn so large that a line can really be moved by a hair.
 const scale = 600_000
@@ -112,4 +112,26 @@ pub fn seen_by(map: Board, units: [Unit], team: Str, range: Range?) -> Map<Cell,
   }
 
   seen
+}
+
+// Each unit of a team, with the first enemy in the team's sight that it meets as it looks one step
+// farther at a time.
+pub fn nearest_enemies(map: Board, units: [Unit], team: Str, range: Range?) -> List<Nearest> {
+  seen = seen_by(map, units, team, range)
+  var found = List<Nearest>()
+  for unit in units {
+    if unit.team != team { continue }
+    steps = distances(map, unit.cell)
+    var met = List<Threat>()
+    for distance in 0..steps.size {
+      for enemy in units {
+        if enemy.team == team or seen.get(enemy.cell) != :enemy { continue }
+        if steps.get(enemy.cell) == distance { met.push(Threat { enemy, distance }) }
+      }
+    }
+
+    found.push(Nearest { unit, threat: met.first() })
+  }
+
+  found
 }
