@@ -19,12 +19,17 @@ type Command =
   | list(map: cli.File, viewer: Cell, Options)  // list the visible cells, with their cover
   | look(map: cli.File, viewer: Cell, target: Cell, Options)  // say whether one cell sees another
   | contacts(map: cli.File, units: cli.File, Options)  // list the enemies that see each other
-  | fog(map: cli.File, units: cli.File, team: cli.AnyText, Options)  // draw what a team sees
+  // draw what a team sees
+  | fog(map: cli.File, units: cli.File, team: cli.AnyText, Options, FogOptions)
 
 data Options {
   open: List<Edge>,   // open this door first
   close: List<Edge>,  // close this door first
   steps: Steps?,      // hide what's more than N steps away
+}
+
+data FogOptions {
+  nearest: Bool,  // name each unit's nearest enemy, of those that the team sees
 }
 
 // A range as it's typed, which may be too long for an Int.
@@ -84,12 +89,12 @@ fn answer(command: Command) -> Text {
       map = load(file, options)
       report.contacts(map, load_units(units_file, map), options.range())
     }
-    :fog(file, units_file, name, options) => {
+    :fog(file, units_file, name, options, fog_options) => {
       map = load(file, options)
       units = load_units(units_file, map)
       team = name.text()
       if not units.any(unit => unit.team == team) { fail NoSuchTeam { team } }
-      report.fog(map, units, team, options.range())
+      report.fog(map, units, team, options.range(), names_nearest: fog_options.nearest)
     }
   }
 }

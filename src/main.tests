@@ -300,11 +300,84 @@ test "fog refuses a team with no unit, a bad range and a bad units file" with sc
 
 test "a team's name may look like an option" with scenarios {
   with_tool(() => {
-    write_file("units", "a x 0,0\nb -y 0,0\nc --y 0,0\nd -h 0,0\ne --range 0,0\nf - 0,0")
+    write_file(
+      "units",
+      "a x 0,0\nb -y 0,0\nc --y 0,0\nd -h 0,0\ne --range 0,0\nf - 0,0\ng --nearest 0,0",
+    )
     expected = run_command("fog hall units x --range 1")
     expect expected.exit_code == 0
-    for team in ["-y", "--y", "-", "-- -h", "-- --range"] {
+    for team in ["-y", "--y", "-", "-- -h", "-- --range", "-- --nearest"] {
       expect run_command("fog --range 1 hall units {team}") == expected
     }
+  })
+}
+
+// The lines that --nearest adds, for these units, to what `fog` prints without it.
+fn added_lines(arguments: Str, units: Str) -> Text {
+  write_file("units", units)
+  plain = run_command("fog {arguments}")
+  longer = run_command("fog {arguments} --nearest")
+  added = longer.stdout.trim_prefix(plain.stdout)
+  expect plain.exit_code == 0 and plain.stdout.ends_with("blank: hidden\n")
+  expect longer == printed(plain.stdout + added)
+  added
+}
+
+test "fog names each unit's nearest enemy below its picture" with scenarios {
+  with_tool(() => {
+    expect added_lines(
+      "maps/tower.txt units blue",
+      "ann blue 1,3\norc red 4,5\nbob blue 6,6\nwolf wild 2,1\n",
+    ) == "ann 1,3: wolf 2,1 2\nbob 6,6: orc 4,5 2\n"
+
+    // There's a wall between cy and the orc, but bob sees it.
+    expect added_lines(
+      "maps/tower.txt units blue",
+      "cy blue 2,1\nbob blue 6,1\norc red 3,1\nimp red 0,1\n",
+    ) == "cy 2,1: orc 3,1 1\nbob 6,1: orc 3,1 3\n"
+  })
+}
+
+test "the nearest enemy is the earliest of a tie, may share a cell, and is no teammate"
+    with scenarios {
+  with_tool(() => {
+    write_field()
+    expect added_lines("field units x", "zed y 1,5\na x 1,3\nbea z 1,1\npal x 1,2\n")
+      == "a 1,3: zed 1,5 2\npal 1,2: bea 1,1 1\n"
+    expect added_lines("field units x", "a x 0,0\nb y 1,0\nd y 0,0\n") == "a 0,0: d 0,0 0\n"
+    expect added_lines("field units x", "b x 2,6\na x 0,0\n")
+      == "b 2,6: no enemy\na 0,0: no enemy\n"
+  })
+}
+
+test "range and doors decide which enemies may be named" with scenarios {
+  (options, expected) = each(
+    ("--range 3 --open 6,3,w", "guard 6,3 2"),
+    ("--close 8,4,se", "orc 1,3 3"),
+    ("--range 2", "no enemy"),
+    ("--range 1 --open 6,3,w", "no enemy"),
+  )
+  units = "orc red 1,3\nann blue 4,3\nguard red 6,3\n"
+  with_tool(() => {
+    expect added_lines("maps/tower.txt units blue {options}", units) == "ann 4,3: {expected}\n"
+  })
+}
+
+test "closing a door hides the enemy behind it from --nearest" with scenarios {
+  units = "a x 0,1\nb y 2,1\n"
+  with_tool(() => {
+    expect added_lines("hall units x", units) == "a 0,1: b 2,1 2\n"
+    expect added_lines("hall units x --close 0,1,e", units) == "a 0,1: no enemy\n"
+  })
+}
+
+test "only fog takes --nearest" with scenarios {
+  command = each("view hall 0,0", "list hall 0,0", "look hall 0,0 1,0", "contacts field units")
+  with_tool(() => {
+    write_field()
+    write_file("units", "a x 0,0\nb y 1,0\n")
+    expect run_command(command).exit_code == 0
+    result = run_command("{command} --nearest")
+    expect result.exit_code == 2 and result.stdout == ""
   })
 }

@@ -3,7 +3,7 @@ import hexsight { Cover, Range, Sight }
 import hexsight/board { Board }
 import hexsight/hex { Cell }
 import hexsight/picture
-import hexsight/skirmish { Occupant, Unit }
+import hexsight/skirmish { Nearest, Occupant, Unit }
 
 const view_legend = "@ viewer   . exposed   1 light, 2 medium, 3 heavy cover   blank: hidden"
 const fog_legend = "@ team   ! enemy   . seen   blank: hidden"
@@ -30,11 +30,31 @@ pub fn drawing(map: Board, viewer: Cell, range: Range? = none) -> Text {
   numbered(map, marked, view_legend)
 }
 
-// The map as one team's player may see it.
-pub fn fog(map: Board, units: [Unit], team: Str, range: Range?) -> Text {
+// The map as one team's player may see it, and perhaps each unit's nearest enemy below that.
+pub fn fog(
+  map: Board,
+  units: [Unit],
+  team: Str,
+  range: Range?,
+  names_nearest: Bool = false,
+) -> Text {
   seen = skirmish.seen_by(map, units, team, range)
   known = skirmish.known_map(map, seen)
-  numbered(known, picture.draw_marked(known, cell => fog_mark(seen.get(cell))), fog_legend)
+  marked = picture.draw_marked(known, cell => fog_mark(seen.get(cell)))
+  var text = numbered(known, marked, fog_legend)
+  if names_nearest {
+    for nearest in skirmish.nearest_enemies(map, units, team, seen) {
+      text.add(nearest_line(nearest))
+    }
+  }
+
+  text
+}
+
+fn nearest_line(nearest: Nearest) -> Text {
+  who = "{nearest.unit.name} {nearest.unit.cell}"
+  threat = nearest.threat else return "{who}: no enemy\n"
+  "{who}: {threat.enemy.name} {threat.enemy.cell} {threat.distance}\n"
 }
 
 // A picture of the map, with numbers for its columns and rows, and a legend below.

@@ -139,9 +139,11 @@ test "a team's picture is the same wherever unseen enemies stand" (battle: Battl
   lurkers = cells_of(map)
     .filter(cell => not seen.has(cell))
     .map(cell => Unit { name: "{cell}", team: "red", cell })
-  expected = fog(map, units, "blue", range)
-  expect fog(map, in_sight, "blue", range) == expected
-  expect fog(map, lurkers + in_sight, "blue", range) == expected
+  for names_nearest in [false, true] {
+    expected = fog(map, units, "blue", range, names_nearest)
+    expect fog(map, in_sight, "blue", range, names_nearest) == expected
+    expect fog(map, lurkers + in_sight, "blue", range, names_nearest) == expected
+  }
 }
 
 test "a team's picture is the same whatever is inside a sealed room" (
@@ -174,5 +176,8 @@ test "a team's picture is the same whatever is inside a sealed room" (
     .map(post => post.unit_on(start))
     .filter(unit => unit.team != "blue" and room.has(unit.cell))
   outside = units.filter(unit => not room.has(unit.cell))
-  expect fog(other, inside + outside, "blue", range) == fog(one, units, "blue", range)
+  for names_nearest in [false, true] {
+    expect fog(other, inside + outside, "blue", range, names_nearest)
+      == fog(one, units, "blue", range, names_nearest)
+  }
 }
