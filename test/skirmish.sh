@@ -44,3 +44,8 @@ test "$(wc -l < drawing)" -eq 2003
 test "$(marks @)" -eq 1600
 test "$(marks !)" -eq 1600
 test "$(marks .)" -eq $((1600 * 329))
+
+"$PROGRAM" fog field units blue --range 10 --nearest > longer
+awk '$2 == "blue" { blue = $1 " " $3 } $2 == "red" { print blue ":", $1, $3, 10 }' units > lines
+cat drawing lines | cmp - longer
+test "$("$PROGRAM" fog field units blue --range 9 --nearest | grep -c ': no enemy$')" -eq 1600
