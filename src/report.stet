@@ -39,16 +39,10 @@ pub fn fog(
   names_nearest: Bool = false,
 ) -> Text {
   seen = skirmish.seen_by(map, units, team, range)
+  nearest = if names_nearest { skirmish.nearest_enemies(map, units, team, seen) } else { [] }
   known = skirmish.known_map(map, seen)
-  marked = picture.draw_marked(known, cell => fog_mark(seen.get(cell)))
-  var text = numbered(known, marked, fog_legend)
-  if names_nearest {
-    for nearest in skirmish.nearest_enemies(map, units, team, seen) {
-      text.add(nearest_line(nearest))
-    }
-  }
-
-  text
+  numbered(known, picture.draw_marked(known, cell => fog_mark(seen.get(cell))), fog_legend)
+    + nearest.map(nearest_line).join("")
 }
 
 fn nearest_line(nearest: Nearest) -> Text {
