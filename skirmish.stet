@@ -5,8 +5,8 @@ import ./board { Board, Problem }
 import ./hex { Cell, Edge, Side }
 import ./hexsight { Cover, Range, can_see, shelter }
 import ./src/rules {
-  all_on, are_in_contact, are_in_order, comes_before, describes, known_barrier, occupant_at,
-  occupant_of, sees, team_sees,
+  all_on, are_in_contact, are_in_order, comes_before, describes, enemies_in_sight, is_nearest,
+  known_barrier, members_of, occupant_at, occupant_of, sees, team_sees,
 }
 import ./src/window { Window }
 
@@ -149,6 +149,19 @@ pub fn nearest_enemies(
   team: Str,
   seen: Map<Cell, Occupant>,
 ) -> List<Nearest> fails Problem {
+  spec members = members_of(units, team)
+
+  claim succeeds == all_on(map, units)
+  claim if succeeds {
+    result.size == members.size and every at in 0..members.size {
+      result[at].unit == members[at]
+        and is_nearest(result[at].threat, members[at].cell, enemies_in_sight(units, team, seen))
+    }
+  }
+
+  claim never panics
+  claim terminates
+
   check_cells(map, units)
   enemies = units.filter(unit => unit.team != team and seen.has(unit.cell))
   units
@@ -158,6 +171,8 @@ pub fn nearest_enemies(
 
 // Of enemies that are equally near, this chooses the first.
 fn nearest_to(cell: Cell, enemies: [Unit]) -> Threat? {
+  claim is_nearest(result, cell, enemies)
+
   enemy = try enemies.min_by(other => cell.distance(other.cell))
   Threat { enemy, distance: cell.distance(enemy.cell) }
 }

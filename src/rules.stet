@@ -4,7 +4,7 @@ import ./geometry { crosses_nothing, crosses_nothing_nearby, steps_between }
 import ../hex { Cell, Edge }
 import ./ray { Lane, Ray }
 import ../hexsight { Cover, Range, Sight }
-import ../skirmish { Contact, Occupant, Unit }
+import ../skirmish { Contact, Occupant, Threat, Unit }
 
 // The rule for grazing: a lane is open if a ray gets through a hair to one side of it or the other.
 pub spec fn is_open(map: Board, from: Cell, to: Cell, lane: Lane) -> Bool {
@@ -136,4 +136,24 @@ pub spec fn known_barrier(map: Board, seen: Map<Cell, Occupant>, edge: Edge) -> 
   } else {
     :nothing
   }
+}
+
+pub spec fn members_of(units: [Unit], team: Str) -> [Unit] {
+  units.filter(unit => unit.team == team)
+}
+
+pub spec fn enemies_in_sight(units: [Unit], team: Str, seen: Map<Cell, Occupant>) -> [Unit] {
+  units.filter(unit => unit.team != team and seen.has(unit.cell))
+}
+
+// What `nearest_enemies` has to say of a unit in this cell: no enemy is nearer than the one that's
+// named, and none that's earlier is as near.
+pub spec fn is_nearest(threat: Threat?, cell: Cell, enemies: [Unit]) -> Bool {
+  named = threat else return enemies.is_empty()
+  named.distance == steps_between(cell, named.enemy.cell)
+    and (every enemy in enemies { steps_between(cell, enemy.cell) >= named.distance })
+    and any at in 0..enemies.size {
+      enemies[at] == named.enemy
+        and every earlier in 0..at { steps_between(cell, enemies[earlier].cell) > named.distance }
+    }
 }
