@@ -5,8 +5,11 @@ import ../hex { Cell, Edge }
 import ../hexsight { Range }
 import ./laws { both_directions_agree }
 import ./ray { Ray, arrives, goes_on, reaches, sets_out, way_out }
-import ./rules { all_on, are_in_contact, is_open, occupant_of, sees, team_sees }
-import ../skirmish { Occupant, Unit, contacts, known_map, seen_by }
+import ./rules {
+  all_on, are_in_contact, enemies_in_sight, is_nearest, is_open, members_of, occupant_of, sees,
+  team_sees,
+}
+import ../skirmish { Occupant, Threat, Unit, contacts, known_map, nearest_enemies, seen_by }
 
 pub proof fn an_enemy_shows_just_when_in_contact(
   map: Board,
@@ -95,6 +98,52 @@ pub proof fn sealed_rooms_leave_no_trace(
   }
 }
 
+// Whoever is named is no teammate, and stands where one of the team's units can see it.
+pub proof fn only_enemies_in_sight_are_named(map: Board, units: [Unit], team: Str, range: Range?) {
+  require all_on(map, units)
+
+  claim every nearest in nearest_enemies(map, units, team, seen_by(map, units, team, range)) {
+    if nearest.threat is some(threat) {
+      units.has(threat.enemy)
+        and threat.enemy.team != nearest.unit.team
+        and team_sees(map, units, team, threat.enemy.cell, range)
+    }
+  }
+}
+
+// Where two pictures show the same, as the laws above have them do, the same enemies are named
+// below them. Only the team's units and those in its sight have to match, in their order too.
+pub proof fn naming_gives_nothing_away(
+  one: Board,
+  units: [Unit],
+  seen: Map<Cell, Occupant>,
+  other: Board,
+  others: [Unit],
+  other_seen: Map<Cell, Occupant>,
+  team: Str,
+) {
+  require all_on(one, units) and all_on(other, others)
+  require every cell: Cell { seen.get(cell) == other_seen.get(cell) }
+  require known_units(units, team, seen) == known_units(others, team, seen)
+
+  claim nearest_enemies(one, units, team, seen) == nearest_enemies(other, others, team, other_seen)
+
+  only_known_units_count(units, team, seen, seen)
+  only_known_units_count(others, team, seen, other_seen)
+  spec named = nearest_enemies(one, units, team, seen)
+  spec other_named = nearest_enemies(other, others, team, other_seen)
+  spec enemies = enemies_in_sight(units, team, seen)
+  prove members_of(units, team) == members_of(others, team)
+  prove enemies == enemies_in_sight(others, team, other_seen)
+  prove every at in 0..named.size { named[at] == other_named[at] } by {
+    one_is_nearest(named[at].threat, other_named[at].threat, named[at].unit.cell, enemies)
+  }
+}
+
+pub spec fn known_units(units: [Unit], team: Str, seen: Map<Cell, Occupant>) -> [Unit] {
+  units.filter(unit => unit.team == team or seen.has(unit.cell))
+}
+
 // A team's picture is drawn from just these: who stands in each cell, and the map that it knows.
 pub spec fn show_the_same(
   one: Board,
@@ -115,6 +164,30 @@ pub spec fn agree_outside(one: Board, other: Board, room: Set<Cell>) -> Bool {
       one.barrier(edge) == other.barrier(edge)
     }
   }
+}
+
+proof fn only_known_units_count(
+  units: [Unit],
+  team: Str,
+  seen: Map<Cell, Occupant>,
+  same: Map<Cell, Occupant>,
+) {
+  require every cell: Cell { seen.get(cell) == same.get(cell) }
+
+  spec known = known_units(units, team, seen)
+
+  claim members_of(units, team) == members_of(known, team)
+  claim enemies_in_sight(units, team, same) == enemies_in_sight(known, team, seen)
+
+  if units.size > 0 {
+    only_known_units_count(units[..units.size - 1], team, seen, same)
+  }
+}
+
+proof fn one_is_nearest(one: Threat?, other: Threat?, cell: Cell, enemies: [Unit]) {
+  require is_nearest(one, cell, enemies) and is_nearest(other, cell, enemies)
+
+  claim one == other
 }
 
 proof fn lines_keep_out(one: Board, other: Board, room: Set<Cell>, a: Cell, b: Cell) {
