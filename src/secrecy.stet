@@ -6,10 +6,9 @@ import ../hexsight { Range }
 import ./laws { both_directions_agree }
 import ./ray { Ray, arrives, goes_on, reaches, sets_out, way_out }
 import ./rules {
-  all_on, are_in_contact, enemies_in_sight, is_nearest, is_open, members_of, occupant_of, sees,
-  team_sees,
+  all_on, are_in_contact, enemies_in_sight, is_open, members_of, occupant_of, sees, team_sees,
 }
-import ../skirmish { Occupant, Threat, Unit, contacts, known_map, nearest_enemies, seen_by }
+import ../skirmish { Occupant, Unit, contacts, known_map, nearest_enemies, seen_by }
 
 pub proof fn an_enemy_shows_just_when_in_contact(
   map: Board,
@@ -130,14 +129,6 @@ pub proof fn naming_gives_nothing_away(
 
   only_known_units_count(units, team, seen, seen)
   only_known_units_count(others, team, seen, other_seen)
-  spec named = nearest_enemies(one, units, team, seen)
-  spec other_named = nearest_enemies(other, others, team, other_seen)
-  spec enemies = enemies_in_sight(units, team, seen)
-  prove members_of(units, team) == members_of(others, team)
-  prove enemies == enemies_in_sight(others, team, other_seen)
-  prove every at in 0..named.size { named[at] == other_named[at] } by {
-    one_is_nearest(named[at].threat, other_named[at].threat, named[at].unit.cell, enemies)
-  }
 }
 
 pub spec fn known_units(units: [Unit], team: Str, seen: Map<Cell, Occupant>) -> [Unit] {
@@ -182,12 +173,6 @@ proof fn only_known_units_count(
   if units.size > 0 {
     only_known_units_count(units[..units.size - 1], team, seen, same)
   }
-}
-
-proof fn one_is_nearest(one: Threat?, other: Threat?, cell: Cell, enemies: [Unit]) {
-  require is_nearest(one, cell, enemies) and is_nearest(other, cell, enemies)
-
-  claim one == other
 }
 
 proof fn lines_keep_out(one: Board, other: Board, room: Set<Cell>, a: Cell, b: Cell) {
