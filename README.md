@@ -43,7 +43,7 @@ ann exposed wolf exposed 2
 orc exposed bob exposed 2
 orc exposed wolf exposed 4
 bob exposed wolf light 6
-$ tmp/main fog maps/tower.txt maps/tower_units.txt blue --range 4 --close 8,4,se
+$ tmp/main fog maps/tower.txt maps/tower_units.txt blue --range 4 --close 8,4,se --nearest
     0   1   2   3   4   5   6   7   8   9  10
    / \ / \ / \ / \ / \ / \ / \ / \ / \ / \ / \
 0 | .   .   .   .                             |
@@ -61,12 +61,19 @@ $ tmp/main fog maps/tower.txt maps/tower_units.txt blue --range 4 --close 8,4,se
 6 | .   .   .   .   .   .   @   .   .   .   . |
    \ / \ / \ / \ / \ / \ / \ / \ / \ / \ / \ /
 @ team   ! enemy   . seen   blank: hidden
+ann 1,3: wolf 2,1 2
+bob 6,6: orc 4,5 2
 ```
 
 `contacts` prints each pair of units on different teams that see each other, in the file's order:
 the name and shelter of each, and their distance. `fog` draws a picture to hand to one team's
 player. It has the cells that any of the team's units sees, their walls and doors, and the rim. A
 cell that holds both a friend and an enemy shows `!`.
+
+With `--nearest`, `fog` adds a line for each of the team's units, in the file's order: its name and
+cell, and then its nearest enemy's name, cell and distance. Of enemies that are equally near, the
+earliest in the file is named. Only enemies that some unit of the team sees count, so the lines give
+no hidden one away. If the team sees none, a line is as in `ann 1,3: no enemy`.
 
 Every command takes `--range N`, `--open` and `--close`. The last two can be repeated, and never
 change the file. The exit code is 0 for an answer, even "hidden" or no contacts, 1 for a mistake in
@@ -162,6 +169,11 @@ test "an archer at a corner" {
   seen = skirmish.seen_by(map, [archer, orc], "red", range: 3)
   expect seen.get(orc.cell) == :friend and not seen.has(archer.cell)
   expect skirmish.known_map(map, seen).barrier(Cell(4, 1).edge(:sw)) == :nothing
+  expect skirmish.nearest_enemies(map, [archer, orc], "red", seen)[0].threat is none
+
+  in_daylight = skirmish.seen_by(map, [archer, orc], "red")
+  nearest = skirmish.nearest_enemies(map, [archer, orc], "red", in_daylight)[0]
+  expect nearest.unit == orc and nearest.threat == skirmish.Threat { enemy: archer, distance: 6 }
 }
 ```
 
@@ -174,7 +186,8 @@ grows with the number of cells times the map's longer side. From a corner of an 
 takes about 0.05 s for 100 by 100 cells, but 3 s for as many in one row, and 50 s for 1,000 by
 1,000. `contacts` considers every pair of units, which takes 5 s for 30,000 of them with a range of
 10. Reading or drawing a map, and `known_map`, always cover all of it, which takes about 0.1 s at
-1,000 by 1,000.
+1,000 by 1,000. `nearest_enemies` measures from each of the team's units to each enemy in sight,
+which takes about 1 s for 15,000 of each, and a minute for 100,000.
 
 ## What's proved, and what's tested
 
@@ -213,6 +226,13 @@ Proved, for every map and any units on it:
 - What `seen_by` says of each cell, and `known_map` of each edge, is the same wherever unseen
   enemies stand, and whatever is inside a sealed room that holds none of the team's units. That
   `fog` draws its picture from those two alone is only tested.
+- `nearest_enemies` has each of the team's units once, in order, with the nearest enemy in the seen
+  cells that it's given, the earliest of a tie, and its distance. It names none just when there's no
+  such enemy. It always ends, never panics, and refuses only units that are off the map.
+- Given what `seen_by` found, it names no teammate and no unseen enemy. Its answer is the same
+  whenever the team sees the same, and the team's units and the enemies in its sight are the same
+  and in the same order (src/secrecy.stet). That `fog --nearest` gives it those cells, prints its
+  answer and leaves the picture above as it was is only tested.
 
 Proved of maps:
 

@@ -31,4 +31,9 @@ test "an archer at a corner" {
   seen = skirmish.seen_by(map, [archer, orc], "red", range: 3)
   expect seen.get(orc.cell) == :friend and not seen.has(archer.cell)
   expect skirmish.known_map(map, seen).barrier(Cell(4, 1).edge(:sw)) == :nothing
+  expect skirmish.nearest_enemies(map, [archer, orc], "red", seen)[0].threat is none
+
+  in_daylight = skirmish.seen_by(map, [archer, orc], "red")
+  nearest = skirmish.nearest_enemies(map, [archer, orc], "red", in_daylight)[0]
+  expect nearest.unit == orc and nearest.threat == skirmish.Threat { enemy: archer, distance: 6 }
 }
