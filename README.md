@@ -191,68 +191,67 @@ which takes about 1 s for 15,000 of each, and a minute for 100,000.
 
 ## What's proved, and what's tested
 
-Proved, for every map and every pair of cells on it:
+The proofs are about the library, for every map and any cells or units on it. They rest on
+src/geometry.stet, which defines when a line crosses an edge and where the lines for cover lie. That
+those definitions match the rules above is only tested, against a separate model that intersects
+segments, on maps of up to 30 by 30 cells.
 
+Proved of sight, cover and shelter:
+
+- They follow the rules above, as src/rules.stet writes them down, on cells that are regular
+  hexagons. A view has just the visible cells, each with its cover (hexsight.stet).
 - Both directions give the same sight, cover and distance (src/laws.stet).
 - Nobody sees into or out of a sealed room, whatever its shape.
-- For sight and cover, a closed door acts as a wall, and an open one as nothing. Building a wall or
-  closing a door never reveals a cell or takes cover away.
+- A closed door acts as a wall, and an open one as nothing. Building a wall or closing a door never
+  reveals a cell or takes cover away.
+- Shelter is never more than cover. While a cell stays visible, only the walls and closed doors on
+  it and on the six around it affect its shelter.
 - Distance is the fewest steps. A range hides the cells that are farther, and changes no other
   answer (src/distance.stet).
-- Shelter is never more than cover. Of a visible cell, it depends only on which edges of that cell
-  and the six around it have a wall or a closed door.
-- Turning, mirroring or moving a map changes no sight, cover, shelter or distance
-  (src/symmetry.stet). A turned map is no rectangle, so this is about its copy on another map, with
-  walls where its rim was.
-- Range apart, all of an empty map is in view (src/open_ground.stet), and on any map, two cells see
-  each other if no wall or closed door stands inside the rectangle of rows and columns that they
-  span. They have no cover if that still holds when it's one cell wider all round, with the rim
-  counted as a wall.
-- A cell sees itself, with no cover. Two neighbors are hidden if the edge between them has a wall or
-  a closed door, and otherwise, if they're in range, see each other with no cover.
-- Sight, cover and shelter are exactly what the rules above say, as src/rules.stet and
-  src/geometry.stet write them down, on cells that are regular hexagons (hexsight.stet). A view has
-  just the visible cells, each with its cover. Given enough memory, these calls always end, never
-  overflow or panic, and refuse only cells that are off the map.
+- Turning, mirroring or moving a map changes no sight, cover, shelter or distance. A turned map is
+  no rectangle, so this compares it with a copy inside another map, with walls where its rim was
+  (src/symmetry.stet).
+- Two cells in range see each other if there's no wall or closed door inside the rectangle of rows
+  and columns that they span, so nothing on an empty map blocks sight. If the rectangle is still
+  clear with one more cell all round, and that fits on the map, they have no cover
+  (src/open_ground.stet).
+- A cell sees itself, with no cover. Two neighbors in range see each other with no cover, unless
+  there's a wall or a closed door between them, which hides them.
 
-Proved, for every map and any units on it:
+Proved of teams:
 
 - `contacts` has just the pairs of enemies that see each other, once each and in order, with their
-  shelter and distance. `seen_by` has just the cells that the team sees, with who stands there, and
-  `known_map` has just those cells' walls and doors, and the rim (skirmish.stet). These calls too
-  always end, never panic, and refuse only units that are off the map.
-- `seen_by` shows an enemy exactly when it's in contact with one of the team's units
-  (src/secrecy.stet).
-- What `seen_by` says of each cell, and `known_map` of each edge, is the same wherever unseen
-  enemies stand, and whatever is inside a sealed room that holds none of the team's units. That
-  `fog` draws its picture from those two alone is only tested.
-- `nearest_enemies` has each of the team's units once, in order, with the nearest enemy in the seen
-  cells that it's given, the earliest of a tie, and its distance. It names none just when there's no
-  such enemy. It always ends, never panics, and refuses only units that are off the map.
-- Given what `seen_by` found, it names no teammate and no unseen enemy. Its answer is the same
-  whenever the team sees the same, and the team's units and the enemies in its sight are the same
-  and in the same order (src/secrecy.stet). That `fog --nearest` gives it those cells, prints its
-  answer and leaves the picture above as it was is only tested.
+  shelter and distance (skirmish.stet).
+- `seen_by` has just the cells that the team sees, with who stands there. It shows an enemy exactly
+  when that enemy is in contact with one of the team's units.
+- `known_map` has just the rim, and the walls and doors of the cells that it's given.
+- `nearest_enemies` has each of the team's units once, in order, with the nearest enemy in the cells
+  that it's given, and its distance. It names the earliest of a tie, never a teammate, and nobody
+  only if those cells hold no enemy.
+- Those last three give nothing away. What they say of each cell, edge and unit is the same wherever
+  unseen enemies stand, and whatever is inside a sealed room that holds none of the team's units
+  (src/secrecy.stet). For this, give `known_map` and `nearest_enemies` what `seen_by` finds for the
+  same team, map and units. Cells kept from an earlier turn can reveal what's hidden now.
 
-Proved of maps:
+Proved of maps, and of failures:
 
-- Changing one edge changes no other, and a change that's refused changes nothing (board.stet).
-  The rim is always a wall.
+- Changing one edge changes no other, and a change that's refused changes nothing. The rim is always
+  a wall (board.stet).
 - Changing an edge or reading a map never panics, whatever the edge or the text.
+- Given enough memory, the calls for sight, cover, shelter, views and teams always end, never
+  overflow or panic, and refuse only cells or units that are off the map.
+- The command never exits with 0 after a write of its output has failed.
 
-Of the command, it's proved only that it never exits with 0 after a write of its output has failed.
-These are only tested:
+Only tested:
 
-- That `crosses`, in src/geometry.stet, is what it means for a line to cross an edge, and that the
-  lines for cover lie where the rules put them. The tests compare the answers with a separate model
-  that intersects segments, on maps of up to 30 by 30 cells.
-- That a map is read as it's drawn, that any other text is refused, and which line is blamed.
-- How a units file is read, what's refused, and which line is blamed.
+- All else that the command does: its drawings, lists, doors, range, messages and exit codes, and
+  the session shown above. So it's only tested that `fog` prints no more than the library lets a
+  team know, and that `--nearest` leaves the picture above its lines as it was.
+- That maps and units files are read as they're written, that any other text is refused, and which
+  line is blamed.
 - That the map's size adds no work to a view with a range. It's proved only that the rectangle of
   cells to look at is at most 2N + 1 across, for a range of N (src/window.stet).
 - The order of a view, and which `Problem` a refusal names.
-- The rest of the command: its drawings, which are compared with a separate model, its lists, doors,
-  range, messages and exit codes, and the session shown above.
 - That another project can add the library and run the example above.
 
 Checked at run time: `Board(columns, rows)` panics unless both are from 1 to 100 million. A cell's
