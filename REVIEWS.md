@@ -34,3 +34,47 @@ These follow from what README.md or NOTES.md says, but could hurt a user.
 4. **A stray or missing line in a map is reported with no line number.** An indented `# note` in
    maps/tower.txt gives only "a map needs a row of cells, and a line of edges above and below each
    row". That's hard to track down in a map of 2,001 lines.
+
+## 2027-01-06, second review: no bug found
+
+This reviewed f20f405, which has the same code, and looked where the review above didn't.
+
+### What was tried
+- Long lines, as the project's own model stops at 30 by 30. On 120 maps of up to 1,000 by 1,000 or
+  3,000 by 3, walls were put to graze or flank lines, many of which run exactly through corners.
+  `contacts` for 3,360 pairs, and `look` both ways for 840 of them, matched a new, exact model.
+- Secrecy in what the command prints, which isn't proved. On about 300 maps with a ragged sealed
+  room, changing its walls, doors and enemies changed no byte of `fog --nearest`. In the library,
+  hidden enemies didn't change the order of `seen_by` either.
+- Files from pipes and a slow FIFO, odd file names, UTF-16, joined files, the command's own output as
+  a map, and odd ways to write numbers and options. Output to a non-blocking pipe, a closed descriptor
+  and a file with a size limit, and signals during a run.
+- The library as a game would use it: 500 copies of a map kept for undo, saving by `draw` and `parse`,
+  64 tasks changing copies of one map, ten million tries at a change, and `stet prove deps`.
+- A dungeon of 10,000 rooms with 9,900 doors given as options (0.1 s), a map of 6,000 by 6,000 (3 s),
+  4,000 units in one cell (0.5 s), and the numbers on drawings of 12,000 rows or 1,200 columns.
+
+### For the owner to decide
+The four above still stand. The second also shows in that dungeon, where each unit is shut in a room
+of 10 by 10: with no range, `fog` took 14 s for a team of 100.
+
+5. **A units file whose lines end in CR alone can be read as empty, with no warning.** After
+   `tr '\n' '\r' < maps/tower_units.txt > units.txt`, `contacts maps/tower.txt units.txt` prints
+   nothing and exits with 0, where the original has five contacts. The whole file counts as its first
+   line, which is a comment. Without the comment it's refused. Such files are rare, and neither
+   README.md nor NOTES.md says what ends a line.
+6. **`fog` can leave out the very wall that hides a cell.** With `a x 0,0` on this map, the line to
+   3,1 is stopped only by the wall at `3,1,w`. Neither of that wall's cells is seen, so it isn't drawn,
+   and the player gets a blank cell with nothing in the way. A game that works out sight on
+   `known_map` would call 3,1 visible. This is just what README.md's rule for drawing walls asks.
+
+   ```
+    / \ / \ / \ / \ / \
+   | .   .   .   .   . |
+    \                   \
+     | .   . | . | .   . |
+      \ / \ / \ / \ / \ /
+   ```
+7. **Two small gaps in NOTES.md's rules for arguments.** `--range x --range 4` is accepted, as only
+   the last range is checked. A team named `-range`, `-open`, `-nearest` or `-help` is refused with 2
+   unless it follows `--`, though none of those is an option.
