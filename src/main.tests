@@ -381,3 +381,18 @@ test "only fog takes --nearest" with scenarios {
     expect result.exit_code == 2 and result.stdout == ""
   })
 }
+
+test "files whose lines end in CR alone lose no unit" with scenarios {
+  with_tool(() => {
+    write_file("tower", tower.utf8_lossy().replace("\n", "\r"))
+    write_file("units", tower_units.utf8_lossy().replace("\n", "\r"))
+    expected = run_command("contacts {yard}")
+    expect expected.stdout.lines().size == 5
+    expect run_command("contacts maps/tower.txt units") == expected
+    expect run_command("contacts tower units") == expected
+
+    write_file("units", "# blue\rann blue 1,3\r\n\r\n# red\rorc red 4,5\nann red 2,1\r")
+    expect run_command("contacts tower units")
+      == refused(1, "units: line 6: there's already a unit named ann")
+  })
+}
