@@ -25,6 +25,7 @@
 10. An enemy shows in a team's picture exactly when it's in contact with one of the team's units.
 11. `--nearest` only adds lines. All that comes before them is what `fog` prints without it.
 12. Each of the team's units gets exactly one such line, and a teammate is never named as its enemy.
+13. A file gives the same answer, or the same complaint, whether its lines end in LF, CRLF or CR.
 
 ## Other rules
 - A cell sees itself, with no cover, and is part of its own view.

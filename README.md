@@ -113,6 +113,9 @@ orc red  4,5
 Names and teams are made of ASCII letters, digits, `-` and `_`, and case matters. No two units have
 the same name. Units may share a cell, and never block sight.
 
+In both kinds of file, a line ends at LF, at CRLF or at a CR alone, in any mix, and at nothing else.
+Line numbers count the same way, so CRLF is one ending.
+
 ## The rules
 
 - **Sight.** A target is visible if the line between the two centers is clear of walls and closed

@@ -9,6 +9,7 @@ pub module
 
 import ./board { Barrier, Board, Extent }
 import ./hex { Cell, Edge, Side }
+import ./src/lines { content_lines }
 
 // Lines and columns count from 1, as they do in an editor.
 pub type BadMap =
@@ -87,27 +88,21 @@ pub fn parse(text: Str) -> Board fails BadMap {
   claim never panics
   claim terminates
 
-  var lines = List<(Int, Str)>()
-  for index, line in text.trim_prefix("\u{FEFF}").lines() {
-    if not line.is_blank() and not line.starts_with("#") {
-      lines.push((index + 1, line.trim_end()))
-    }
-  }
-
+  lines = content_lines(text)
   if lines.size < 3 or lines.size % 2 == 0 { fail BadMap.unfinished }
-  columns = Extent.of(max(lines[0].1.size / 4, 1)) else fail BadMap.too_large
+  columns = Extent.of(max(lines[0].text.size / 4, 1)) else fail BadMap.too_large
   rows = Extent.of(lines.size / 2) else fail BadMap.too_large
 
   // Reading stops at the first line that's too short, so the board needs no rows below that. A
   // small file then can't ask for a huge one.
-  first_short = lines.find_where(((_, line)) => line.size < 4 * columns) else lines.size
+  first_short = lines.find_where(line => line.text.size < 4 * columns) else lines.size
   var map = Board(columns, min(rows, first_short / 2 + 1))
-  for index, (number, line) in lines {
-    if index == first_short { fail BadMap.short_line(number) }
-    for at in 0..max(line.size, line_width(map)) {
-      found = if at < line.size { Char(line[at]) } else { ' ' }
+  for index, line in lines {
+    if index == first_short { fail BadMap.short_line(line.number) }
+    for at in 0..max(line.text.size, line_width(map)) {
+      found = if at < line.text.size { Char(line.text[at]) } else { ' ' }
       if read_slot(edit map, slot(map, index, at), found) is some(expected) {
-        fail BadMap.unexpected(number, at + 1, expected)
+        fail BadMap.unexpected(line.number, at + 1, expected)
       }
     }
   }

@@ -2,6 +2,7 @@
 import hexsight/board { Board }
 import hexsight/hex { Cell }
 import hexsight/skirmish { Unit }
+import ./lines { content_lines }
 
 pub type Mistake = malformed | bad_name | bad_team | name_taken(Text) | off_map(Cell)
 
@@ -30,9 +31,11 @@ pub fn parse(text: Str, map: Board) -> List<Unit> fails BadLine {
   }
 
   var units = List<Unit>(), names = Set<Text>()
-  for index, line in text.trim_prefix("\u{FEFF}").lines() {
-    if line.is_blank() or line.starts_with("#") { continue }
-    unit = read_unit(line, map, names) catch mistake { fail BadLine { line: index + 1, mistake } }
+  for line in content_lines(text) {
+    unit = read_unit(line.text, map, names) catch mistake {
+      fail BadLine { line: line.number, mistake }
+    }
+
     names.add(unit.name)
     units.push(unit)
   }
@@ -41,7 +44,7 @@ pub fn parse(text: Str, map: Board) -> List<Unit> fails BadLine {
 }
 
 fn read_unit(line: Str, map: Board, taken: Set<Text>) -> Unit fails Mistake {
-  fields = line.trim_end().split(' ').filter(field => not field.is_empty())
+  fields = line.split(' ').filter(field => not field.is_empty())
   [name, team, place] = fields else fail Mistake.malformed
   if not is_word(name) { fail Mistake.bad_name }
   if not is_word(team) { fail Mistake.bad_team }

@@ -41,7 +41,7 @@ test "a name or a team has only ASCII letters, digits, - and _" {
   rule = "can have only ASCII letters, digits, - and _"
   for code in 0..=255 {
     char = Char(u8(code))
-    if char is ' ' | '\n' { continue }
+    if char is ' ' | '\n' | '\r' { continue }
     is_allowed = allowed.has(char)
     expect error_in("a{char}b x 0,0")
       == if is_allowed { "no error" } else { "line 1: a name {rule}" }
