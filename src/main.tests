@@ -396,3 +396,17 @@ test "files whose lines end in CR alone lose no unit" with scenarios {
       == refused(1, "units: line 6: there's already a unit named ann")
   })
 }
+
+test "a stray or missing line in a map is named" with scenarios {
+  rows = tower.utf8_lossy().lines().map(row => "{row}")
+  (damaged, message) = each(
+    (rows[..7] + ["  # note"] + rows[7..], "line 8: it ends before the map's rim"),
+    (rows[..5] + rows[6..], "line 6, column 1: expected a space"),
+    (rows[..15] + ["", "# the end"], "line 15: the map is unfinished, as it has no bottom wall"),
+    (rows + ["", rows[15]], "line 18: it comes after the map's bottom wall"),
+  )
+  with_tool(() => {
+    write_file("tower", damaged.join("\n") + "\n")
+    expect run_command("look tower 0,0 1,0") == refused(1, message)
+  })
+}
