@@ -137,3 +137,71 @@ test "a line of spaces is blank, but a # makes a comment only at the start of a 
 test "a first line that's too narrow for a cell is short, and not too large" {
   expect parse(" /\n| . |\n \\ /") fails :short_line(1)
 }
+
+// Could a map of this width have this line at this position, with more lines below it? This goes by
+// drawings, and shares nothing with `parse` that `draw` doesn't.
+fn could_go_on(line: Str, index: Int, columns: Int) -> Bool {
+  choices = Barrier.all.map(barrier => {
+    var map = Board(columns, index / 2 + 1)
+    for cell in cells_of(map) {
+      for side in Side.all {
+        if map.is_inner(cell.edge(side)) { map.place(cell.edge(side), barrier) }
+      }
+    }
+
+    "{draw(map).lines()[index]}"
+  })
+
+  for at, byte in line.bytes {
+    if not choices.any(choice => choice.get(at) == byte) { return false }
+  }
+
+  line.size == choices[0].size
+}
+
+// The number of the line to look at, or none for a map or a file that has only skipped lines. The
+// Bool says whether the file just stops too soon.
+fn line_to_blame(rows: [Text]) -> (Int?, Bool) {
+  var columns = 0, count = 0, last: Int? = none, is_whole = false
+  for index, row in rows {
+    line = row.trim_end()
+    if line.is_empty() or line.starts_with("#") { continue }
+    last = index + 1
+    if is_whole { return (last, false) }
+    if count == 0 { columns = max(line.count("/"), 1) }
+    is_whole =
+      count >= 2 and count % 2 == 0 and draw(Board(columns, count / 2)).lines()[count] == line
+    if not is_whole and not could_go_on(line, count, columns) { return (last, false) }
+    count += 1
+  }
+
+  if is_whole { (none, false) } else { (last, count > 0) }
+}
+
+type Slip =
+  | drop(at: u8)
+  | repeat(at: u8, to: u8)
+  | add(at: u8, Splice)
+  | damage(at: u8, Splice)
+  | stop(at: u8)
+
+type Slips = List<Slip> where it.size <= 3
+
+test "the first line that no map could go on with is named" (plan: Plan, slips: Slips) {
+  var rows = "# A map\n{draw(plan.build())}\n# The end".lines().map(line => "{line}")
+  for slip in slips {
+    size = rows.size
+    if size == 0 { break }
+    match slip {
+      :drop(at) => _ = rows.remove(at % size)
+      :repeat(at, to) => rows.insert(to % size, rows[at % size])
+      :add(at, splice) => rows.insert(at % size, splice.apply(""))
+      :damage(at, splice) => rows[at % size] = splice.apply(rows[at % size])
+      :stop(at) => rows.truncate(at % size)
+    }
+  }
+
+  message = error_in(rows.join("\n"))
+  named = message.strip_prefix("line ")?.split_in(ascii_set(",:"))[0].to_int()
+  expect (named, message.contains("unfinished")) == line_to_blame(rows)
+}
