@@ -26,6 +26,8 @@
 11. `--nearest` only adds lines. All that comes before them is what `fog` prints without it.
 12. Each of the team's units gets exactly one such line, and a teammate is never named as its enemy.
 13. A file gives the same answer, or the same complaint, whether its lines end in LF, CRLF or CR.
+14. A map with a mistake in it is refused with the number of the line to look at, if it has any line
+    that isn't skipped.
 
 ## Other rules
 - A cell sees itself, with no cover, and is part of its own view.
@@ -36,8 +38,8 @@
   it, even if the bytes at fault are in a comment.
 - In a units file, spaces before a line's first field and white space after its last are skipped. A
   tab between two fields is refused.
-- A map's top wall sets its width, and the first line with a mistake is the one that's reported. If a
-  line is missing or extra, so that rows and lines of edges don't pair up, no line is named.
+- A map's top wall sets its width. A line that's shorter than that is said to end before the rim, and
+  gets no column.
 - The command's range may have any number of digits. If it's given twice, the last one counts.
 - Of several mistakes, the command reports the first in this order: the form of its arguments, the
   map, the doors, the units file, the team.

@@ -99,6 +99,11 @@ A map file is a picture. This one has two rows of three cells:
 Each cell is a `.`. Midway between two cells there's a space, a wall (`|`, `/` or `\`, as it slants), a
 closed door (`+`) or an open one (`'`). The rim is always a wall.
 
+A mistake is reported at the first line with which the lines so far are neither a map nor the start
+of one, and a wrong character gets its column too. If the file only stops too soon, its last line
+that isn't skipped is named, and the map is called unfinished. A file with nothing but skipped lines
+has no line to name. `picture.parse` tells a game the same, in a `BadMap`.
+
 ## Units
 
 A units file has a line `NAME TEAM COLUMN,ROW` for each unit, with one or more spaces between the

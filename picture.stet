@@ -7,22 +7,27 @@
 //      \ / \ / \ /
 pub module
 
-import ./board { Barrier, Board, Extent }
+import ./board { Barrier, Board, Extent, max_extent }
 import ./hex { Cell, Edge, Side }
-import ./src/lines { content_lines }
+import ./src/lines { Line, content_lines }
 
 // Lines and columns count from 1, as they do in an editor.
 pub type BadMap =
-  | unfinished
-  | too_large
+  | empty
+  | unfinished(line: Int)
+  | too_large(line: Int)
+  | extra_line(line: Int)
   | short_line(line: Int)
   | unexpected(line: Int, column: Int, expected: Text)
 
 pub BadMap is Shown {
   fn text(self) -> Text {
     match self {
-      :unfinished => "a map needs a row of cells, and a line of edges above and below each row"
-      :too_large => "a map can't have more than {board.max_extent.with_commas()} rows or columns"
+      :empty => "a map needs a row of cells, and a line of edges above and below each row"
+      :unfinished(line) => "line {line}: the map is unfinished, as it has no bottom wall"
+      :too_large(line) =>
+        "line {line}: a map can't have more than {max_extent.with_commas()} rows or columns"
+      :extra_line(line) => "line {line}: it comes after the map's bottom wall"
       :short_line(line) => "line {line}: it ends before the map's rim"
       :unexpected(line, column, expected) => "line {line}, column {column}: expected {expected}"
     }
@@ -82,22 +87,27 @@ pub fn draw_marked(map: Board, mark: fn(Cell) -> Char) -> Text {
 // Draws the map as `parse` reads it.
 pub fn draw(map: Board) -> Text { draw_marked(map, _ => '.') }
 
-// Reads a picture. Blank lines, and lines that begin with #, are skipped. The first line sets the
-// width, and the first line that doesn't fit is the one that's reported.
+// Reads a picture. Blank lines, and lines that begin with #, are skipped. A mistake names the first
+// line with which the lines so far are neither a map nor the start of one, or else the last line.
 pub fn parse(text: Str) -> Board fails BadMap {
   claim never panics
   claim terminates
 
   lines = content_lines(text)
-  if lines.size < 3 or lines.size % 2 == 0 { fail BadMap.unfinished }
-  columns = Extent.of(max(lines[0].text.size / 4, 1)) else fail BadMap.too_large
-  rows = Extent.of(lines.size / 2) else fail BadMap.too_large
+  top = lines.first() else fail BadMap.empty
+  columns = Extent.of(max(top.text.size / 4, 1)) else fail BadMap.too_large(top.number)
+
+  // With no bottom wall, the lines are read as the start of a map that goes on below them.
+  bottom = find_bottom_wall(lines, columns) else lines.size
+  rows = min(bottom.ceil_div(2), max_extent)
 
   // Reading stops at the first line that's too short, so the board needs no rows below that. A
   // small file then can't ask for a huge one.
   first_short = lines.find_where(line => line.text.size < 4 * columns) else lines.size
   var map = Board(columns, min(rows, first_short / 2 + 1))
   for index, line in lines {
+    if index > bottom { fail BadMap.extra_line(line.number) }
+    if index == 2 * max_extent and index < bottom { fail BadMap.too_large(line.number) }
     if index == first_short { fail BadMap.short_line(line.number) }
     for at in 0..max(line.text.size, line_width(map)) {
       found = if at < line.text.size { Char(line.text[at]) } else { ' ' }
@@ -107,7 +117,27 @@ pub fn parse(text: Str) -> Board fails BadMap {
     }
   }
 
+  if bottom == lines.size { fail BadMap.unfinished(lines[bottom - 1].number) }
   map
+}
+
+// The position of the first whole bottom wall. A damaged one counts too, if it's below the last row
+// of cells, so that its mistake is put at the right column.
+fn find_bottom_wall(lines: [Line], columns: Extent) -> Int? {
+  whole = ` \ /`.repeat(columns)
+  last_row = lines.find_last_where(line => line.text.trim_start().starts_with("|")) else 0
+  for index in 2..lines.size by 2 {
+    text = lines[index].text
+
+    // Between two rows, the rim has one more edge, which is at the east and the west end by turns.
+    rim_goes_on = text.size == 4 * columns + 2
+      and if index % 4 == 2 { text.ends_with(`\`) } else { text.starts_with(" /") }
+    if text.trim_start() == whole.trim_start() or (index > last_row and not rim_goes_on) {
+      return index
+    }
+  }
+
+  none
 }
 
 // Puts what a character shows on the map. If it doesn't belong there, returns what does.

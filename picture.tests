@@ -41,7 +41,8 @@ test "a mistake is reported with its place" {
   expect error_in(sample.replace("' .", "' é")) == "line 4, column 9: expected . for a cell"
   expect error_in(sample + "    .") == "line 5, column 19: expected a space"
   expect error_in(sample.replace(". | . |", ".")) == "line 2: it ends before the map's rim"
-  expect parse(each("", "# A map", sample + "\n|")) fails :unfinished
+  expect parse(each("", "# A map")) fails :empty
+  expect parse(sample + "\n|") fails :extra_line(6)
 }
 
 test "a note after the top wall is a mistake in that line, and not in the next" {
@@ -60,6 +61,8 @@ fn Splice.apply(self, line: Str) -> Text {
   "{line[..start]}{added}{line[end..]}"
 }
 
+fn is_skipped(line: Str) -> Bool { line.is_empty() or line.starts_with("#") }
+
 test "a damaged line is the one that's blamed" (plan: Plan, position: u8, splice: Splice) {
   var lines = draw(plan.build()).lines().map(line => "{line}")
   index = Int(position) % lines.size
@@ -69,9 +72,12 @@ test "a damaged line is the one that's blamed" (plan: Plan, position: u8, splice
     // A whole top wall of another width is no mistake until the next line disagrees with it.
     is_top_wall = index == 0 and damaged == ` / \`.repeat(damaged.size / 4)
     match mistake {
-      :short_line(line) | :unexpected(line, _, _) => expect line
+      :short_line(line) | :unexpected(line, _, _) if not is_skipped(damaged) => expect line
         == if is_top_wall { 2 } else { index + 1 }
-      else => expect mistake is :unfinished and (damaged.is_empty() or damaged.starts_with("#"))
+      // The line is now skipped, or has become a bottom wall, or has stopped being one.
+      :short_line(line) | :unexpected(line, _, _) | :extra_line(line) | :unfinished(line) =>
+        expect line_to_blame(lines) == (line, mistake is :unfinished(_))
+      :empty | :too_large(_) => expect false
     }
 
     return
@@ -123,10 +129,47 @@ test "one changed character is accepted just where it names another barrier" {
   }
 }
 
-test "a map that's unfinished or too large is told what a map needs" {
-  expect error_in(sample.lines()[..each(0, 1, 2, 4)].join("\n"))
-    == "a map needs a row of cells, and a line of edges above and below each row"
-  expect "{BadMap.too_large}" == "a map can't have more than 100,000,000 rows or columns"
+test "a map that's empty, unfinished or too large is told what a map needs" {
+  expect error_in("") == "a map needs a row of cells, and a line of edges above and below each row"
+  last = each(1..=4)
+  expect error_in(sample.lines()[..last].join("\n") + "\n\n# The end")
+    == "line {last}: the map is unfinished, as it has no bottom wall"
+  expect "{BadMap.too_large(3)}" == "line 3: a map can't have more than 100,000,000 rows or columns"
+}
+
+test "a wrong character gets its column, even if a later line is stray or missing" {
+  lines = draw(Board(3, each(1, 2, 3))).lines().map(line => "{line}")
+  for index, line in lines {
+    for at in 0..line.size {
+      var damaged = copy lines
+      damaged[index] = "{line[..at]}x{line[at + 1..]}"
+      for kept in [
+        damaged,
+        damaged + ["  # note"],
+        copy damaged[..max(lines.size - 1, index + 1)],
+      ] {
+        expect error_in(kept.join("\n")).starts_with("line {index + 1}, column {at + 1}: ")
+      }
+    }
+  }
+}
+
+test "a wall from rim to rim ends the map only if the rim ends with it" {
+  var map = Board(2, 3)
+  for cell in cells_of(map) {
+    for side in [Side.se, Side.sw] {
+      if map.is_inner(cell.edge(side)) { map.place(cell.edge(side), :wall) }
+    }
+  }
+
+  var lines = draw(map).lines().map(line => "{line}")
+  expect parse(lines.join("\n")) == map
+  expect parse(lines[..3].join("\n")) fails :unfinished(3)
+  expect parse(lines[..5].join("\n")) fails :unfinished(5)
+  lines[4] = `   \ / \ /`
+  expect parse(lines.join("\n")) fails :extra_line(6)
+  lines[2] = ` \ / \ /`
+  expect parse(lines.join("\n")) fails :extra_line(4)
 }
 
 test "a line of spaces is blank, but a # makes a comment only at the start of a line" {
@@ -165,7 +208,7 @@ fn line_to_blame(rows: [Text]) -> (Int?, Bool) {
   var columns = 0, count = 0, last: Int? = none, is_whole = false
   for index, row in rows {
     line = row.trim_end()
-    if line.is_empty() or line.starts_with("#") { continue }
+    if is_skipped(line) { continue }
     last = index + 1
     if is_whole { return (last, false) }
     if count == 0 { columns = max(line.count("/"), 1) }
