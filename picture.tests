@@ -31,6 +31,7 @@ test "a drawing reads back as the same map" (plan: Plan) {
 
 test "comments, blank lines, and what editors add are skipped" {
   expect parse("\u{FEFF}# A map\n\n{sample.replace("\n", " \r\n")}\n\n") == parse(sample)
+  expect parse("{sample[..12]}\r{sample[13..]}") == parse(sample)
 }
 
 test "a mistake is reported with its place" {
@@ -93,7 +94,7 @@ test "a damaged picture is refused, or else means just what it shows" (position:
   bytes[Int(position) % bytes.size] = byte
   text = bytes.utf8() else return
   map = parse(text) catch _ { return }
-  expect draw(map) == text + "\n"
+  expect draw(map) == text.replace("\r", "\n") + "\n"
 }
 
 // The rim is drawn differently at each corner, and below an odd or an even row.
