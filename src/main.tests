@@ -410,3 +410,10 @@ test "a stray or missing line in a map is named" with scenarios {
     expect run_command("look tower 0,0 1,0") == refused(1, message)
   })
 }
+
+test "a bad range is refused even if a good one follows" with scenarios {
+  with_tool(() => {
+    result = run_command("look maps/tower.txt 0,0 1,0 --range x --range 4")
+    expect result.exit_code == 2 and result.stdout == "" and result.stderr.contains("--range")
+  })
+}
