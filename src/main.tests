@@ -417,3 +417,34 @@ test "a bad range is refused even if a good one follows" with scenarios {
     expect result.exit_code == 2 and result.stdout == "" and result.stderr.contains("--range")
   })
 }
+
+test "every value of a repeated option is checked, and the last range counts" with scenarios {
+  command = each(
+    "view hall 0,0",
+    "list hall 0,0",
+    "look hall 0,0 2,1",
+    "contacts hall units",
+    "fog hall units x",
+  )
+  (option, good) = each(
+    ("--range", ["0", "9", "1"]),
+    ("--range", ["1", "0", "9"]),
+    ("--open", ["1,0,e"; 3]),
+    ("--close", ["0,1,e"; 3]),
+  )
+  with_tool(() => {
+    write_file("units", "a x 0,0\nb y 2,1\nc y 1,0\n")
+    words = good.map(value => "{option}={value}")
+    expected = run_command("{command} {words[2]}")
+    expect expected.exit_code == 0 and run_command("{command} {words.join(" ")}") == expected
+    for bad in ["x", "-1", "1.5", ""] {
+      refusal = run_command("{command} {option}={bad}")
+      expect refusal.exit_code == 2 and refusal.stdout == ""
+      for at in 0..words.size {
+        var damaged = copy words
+        damaged[at] = "{option}={bad}"
+        expect run_command("{command} {damaged.join(" ")}") == refusal
+      }
+    }
+  })
+}
