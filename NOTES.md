@@ -40,7 +40,8 @@
   tab between two fields is refused.
 - A map's top wall sets its width. A line that's shorter than that is said to end before the rim, and
   gets no column.
-- The command's range may have any number of digits. If it's given twice, the last one counts.
+- The command's range may have any number of digits. Of several, the last one counts, but a bad one
+  is refused wherever it stands.
 - Of several mistakes, the command reports the first in this order: the form of its arguments, the
   map, the doors, the units file, the team.
 - A team's name may begin with `-`. If it's also one of the command's options, such as `--nearest`,

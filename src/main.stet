@@ -23,9 +23,9 @@ type Command =
   | fog(map: cli.File, units: cli.File, team: cli.AnyText, Options, FogOptions)
 
 data Options {
-  open: List<Edge>,   // open this door first
-  close: List<Edge>,  // close this door first
-  steps: Steps?,      // hide what's more than N steps away
+  open: List<Edge>,    // open this door first
+  close: List<Edge>,   // close this door first
+  steps: List<Steps>,  // hide what's more than N steps away
 }
 
 data FogOptions {
@@ -51,7 +51,9 @@ Steps is FromText {
   }
 }
 
-fn Options.range(self) -> Range? { @steps?.range }
+// The last range counts. They're kept in a list because std/cli would otherwise check only that
+// one.
+fn Options.range(self) -> Range? { @steps.last()?.range }
 
 Command is cli.Cli
 

@@ -171,7 +171,7 @@ test "help is printed for the command that it's asked of" with scenarios {
     "list the visible cells, with their cover",
     "  --open DOOR   open this door first (can be repeated)",
     "  --close DOOR  close this door first (can be repeated)",
-    "  --range N     hide what's more than N steps away",
+    "  --range N     hide what's more than N steps away (can be repeated)",
     "  -h, --help\n",
   ].join("\n")
   with_tool(() => {
