@@ -1,4 +1,4 @@
-import ./src/boards { Battle }
+import ./src/boards { Battle, seal }
 import ./src/model
 
 fn unit(team: Str, column: Int, row: Int) -> Unit {
@@ -122,4 +122,21 @@ test "an enemy is named only if some unit of the team sees it" {
   expect threats_to_blue(map, [scout, lurker, far], range: 2) == [none]
   expect threats_to_blue(map, [scout, lurker, far, unit("blue", 4, 0)], range: 0)
     == [Threat { enemy: lurker, distance: 1 }, Threat { enemy: lurker, distance: 0 }]
+}
+
+// This runs out of time if each unit so much as visits each cell of the map.
+test "a team in sealed rooms is quick with no range" {
+  var map = Board(1000, 1000)
+  units = List.filled_by(100, index => unit("blue", 100 * (index % 10) + 3, 100 * (index / 10) + 4))
+  for member in units {
+    seal(
+      edit map,
+      List.filled_by(
+        100,
+        at => Cell(member.cell.column - 3 + at % 10, member.cell.row - 4 + at / 10),
+      ),
+    )
+  }
+
+  expect seen_by(map, units, "blue").size == 100 * units.size
 }

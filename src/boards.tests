@@ -36,6 +36,18 @@ pub fn scatter(columns: Int, rows: Int, clutter: Int, seed: u32) -> Board {
   map
 }
 
+// Walls these cells off from the rest of the map.
+pub fn seal(edit map: Board, cells: [Cell], barrier: Barrier = :wall) {
+  room = Set.of(cells)
+  for cell in room {
+    for side in Side.all {
+      if map.is_inner(cell.edge(side)) and not room.has(cell.neighbor(side)) {
+        map.place(cell.edge(side), barrier)
+      }
+    }
+  }
+}
+
 pub fn Plan.build(self) -> Board { scatter(@columns, @rows, @clutter, @seed) }
 
 pub type Team = blue | red | wild
