@@ -140,3 +140,24 @@ test "a team in sealed rooms is quick with no range" {
 
   expect seen_by(map, units, "blue").size == 100 * units.size
 }
+
+// A corridor that climbs from corner to corner, so that no rectangle around it is small.
+fn staircase() -> List<Cell> {
+  List.filled_by(
+    1999,
+    at => Cell(5 * (at / 10) + min(at % 10, 4), 5 * (at / 10) + max(at % 10 - 4, 0)),
+  )
+}
+
+// This runs out of time if each call so much as visits each cell of the map.
+test "cells that are sealed off add no work, whatever the room, the range or the call" {
+  room = each([Cell(500, 500)], staircase())
+  (barrier, range) = each<(board.Barrier, Range?)>((:wall, none), (:closed_door, 2000))
+  var map = Board(1000, 1000)
+  seal(edit map, room, barrier)
+  for turn in 0..200 {
+    cell = room[10 * turn % room.size]
+    seen = seen_by(map, [unit("blue", cell.column, cell.row)], "blue", range)
+    expect seen.has(cell) and seen.keys() == hexsight.view(map, cell, range).keys()
+  }
+}

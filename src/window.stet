@@ -1,5 +1,6 @@
 // The part of a map that's worth looking at from a cell.
 import ../board { Board }
+import ./geometry { is_sealed }
 import ../hex { Cell }
 import ../hexsight { Range }
 import ./rules { is_in_range }
@@ -21,6 +22,18 @@ pub fn Window.new(map: Board, viewer: Cell, range: Range?) -> Window {
 
   claim if range is some(steps) {
     result.bottom - result.top <= 2 * steps + 1 and result.right - result.left <= 2 * steps + 1
+  }
+
+  // No time is spent on a cell that's sealed off from the viewer.
+  claim every room: Set<Cell> {
+    every cell: Cell {
+      if is_sealed(map, room)
+          and room.has(viewer)
+          and result.top <= cell.row < result.bottom
+          and result.left <= cell.column < result.right {
+        room.has(cell)
+      }
+    }
   }
 
   claim never panics
