@@ -77,6 +77,15 @@ pub fn Board.barrier(self, edge: Edge) -> Barrier {
   }
 }
 
+// Can sight cross the inner edge to a cell's east? This is quicker than `barrier` along a row.
+internal inline fn Board.opens_east(self, cell: Cell) -> Bool {
+  proved require @is_inner(cell.edge(:e))
+
+  claim result == not @barrier(cell.edge(:e)).blocks_sight
+
+  not @edges[cell.row][cell.column].e.blocks_sight
+}
+
 // Replaces what stands on an edge between two cells of the map.
 pub fn Board.place(edit self, edge: Edge, barrier: Barrier) fails Problem {
   claim succeeds == (old self).is_inner(edge)

@@ -9,10 +9,10 @@ pub module
 import ./board { Board, Problem }
 import ./hex { Cell }
 import ./src/ray { Lane, Ray }
+import ./src/region { holds, region_of }
 import ./src/rules {
   blocked_nearby, blocked_within, cover_of, is_open, is_open_nearby, sees, shelter_of, sight_of,
 }
-import ./src/window { Window }
 
 pub type Cover = exposed | light | medium | heavy
 pub type Sight = hidden | visible(Cover)
@@ -90,20 +90,20 @@ pub fn view(map: Board, viewer: Cell, range: Range? = none) -> Map<Cell, Cover> 
   claim terminates
 
   if not map.has(viewer) { fail Problem.off_map(viewer) }
-  window = Window(map, viewer, range)
+  region = region_of(map, viewer, range)
   var seen = Map<Cell, Cover>()
-  for row in window.top..window.bottom {
-    for column in window.left..window.right {
+  for at, run in region {
+    for column in run.left..run.right {
       invariant every cell: Cell {
         seen.get(cell)
-          == if cell.row < row or (cell.row == row and cell.column < column) {
+          == if holds(region[..at], cell) or (run.has(cell) and cell.column < column) {
             cover_of(map, viewer, cell, range)
           } else {
             none
           }
       }
 
-      target = Cell(column, row)
+      target = Cell(column, run.row)
       if look(map, viewer, target, range) is :visible(cover) { seen[target] = cover }
     }
   }

@@ -4,11 +4,11 @@ pub module
 import ./board { Board, Problem }
 import ./hex { Cell, Edge, Side }
 import ./hexsight { Cover, Range, can_see, shelter }
+import ./src/region { Run, covers, holds, region_of }
 import ./src/rules {
   all_on, are_in_contact, are_in_order, comes_before, describes, enemies_in_sight, is_nearest,
   known_barrier, members_of, occupant_at, occupant_of, sees, team_sees,
 }
-import ./src/window { Window }
 
 // Units may share a cell, and never block sight.
 pub data Unit { name: Text, team: Text, cell: Cell }
@@ -86,14 +86,25 @@ pub fn seen_by(map: Board, units: [Unit], team: Str, range: Range? = none) -> Ma
   claim terminates
 
   check_cells(map, units)
-  var seen = Map<Cell, Occupant>()
+  var seen = Map<Cell, Occupant>(), region = List<Run>()
   for at, unit in units {
     invariant every cell: Cell {
       seen.get(cell)
         == if team_sees(map, units[..at], team, cell, range) { Occupant.nobody } else { none }
     }
 
-    if unit.team == team { look_around(edit seen, map, unit.cell, range) }
+    invariant every cell: Cell {
+      if range is none and holds(region, cell) { covers(region, map, cell, range) }
+    }
+
+    if unit.team != team { continue }
+
+    // With no range, all who stand in a region have that same one.
+    if range is not none or not region.any(run => run.has(unit.cell)) {
+      region = region_of(map, unit.cell, range)
+    }
+
+    look_around(edit seen, map, unit.cell, region, range)
   }
 
   for at, unit in units {
@@ -215,9 +226,14 @@ fn copy_edges(edit known: Board, map: Board, cell: Cell) {
 
 // Adds the cells that the viewer sees. This is quicker than a view, as it works out no cover, and
 // follows no line to a cell that's seen already.
-fn look_around(edit seen: Map<Cell, Occupant>, map: Board, viewer: Cell, range: Range?)
-    fails Problem {
-  proved require map.has(viewer)
+fn look_around(
+  edit seen: Map<Cell, Occupant>,
+  map: Board,
+  viewer: Cell,
+  region: [Run],
+  range: Range?,
+) fails Problem {
+  proved require map.has(viewer) and covers(region, map, viewer, range)
 
   claim succeeds
   claim every cell: Cell {
@@ -229,12 +245,11 @@ fn look_around(edit seen: Map<Cell, Occupant>, map: Board, viewer: Cell, range: 
       }
   }
 
-  window = Window(map, viewer, range)
-  for row in window.top..window.bottom {
-    for column in window.left..window.right {
+  for at, run in region {
+    for column in run.left..run.right {
       invariant every cell: Cell {
         seen.get(cell)
-          == if (cell.row < row or (cell.row == row and cell.column < column))
+          == if (holds(region[..at], cell) or (run.has(cell) and cell.column < column))
               and not (old seen).has(cell)
               and map.has(cell)
               and sees(map, viewer, cell, range) {
@@ -244,7 +259,7 @@ fn look_around(edit seen: Map<Cell, Occupant>, map: Board, viewer: Cell, range: 
               }
       }
 
-      target = Cell(column, row)
+      target = Cell(column, run.row)
       if not seen.has(target) and can_see(map, viewer, target, range) { seen[target] = :nobody }
     }
   }

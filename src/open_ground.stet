@@ -4,7 +4,8 @@ part proofs/nearby
 
 import ../board { Board }
 import ./geometry {
-  Vector, across, along, course, crosses, crosses_nothing, is_shut, progress, reach, way,
+  Vector, across, along, course, crosses, crosses_nothing, is_shut, progress, reach, steps_between,
+  way,
 }
 import ../hex { Cell, Edge, Side, step }
 import ./ray { Lane, Lean, Ray }

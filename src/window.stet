@@ -1,6 +1,5 @@
 // The part of a map that's worth looking at from a cell.
 import ../board { Board }
-import ./geometry { is_sealed }
 import ../hex { Cell }
 import ../hexsight { Range }
 import ./rules { is_in_range }
@@ -24,18 +23,7 @@ pub fn Window.new(map: Board, viewer: Cell, range: Range?) -> Window {
     result.bottom - result.top <= 2 * steps + 1 and result.right - result.left <= 2 * steps + 1
   }
 
-  // No time is spent on a cell that's sealed off from the viewer.
-  claim every room: Set<Cell> {
-    every cell: Cell {
-      if is_sealed(map, room)
-          and room.has(viewer)
-          and result.top <= cell.row < result.bottom
-          and result.left <= cell.column < result.right {
-        room.has(cell)
-      }
-    }
-  }
-
+  claim result.surrounds(map, viewer, range)
   claim never panics
 
   limit = range else return Window { top: 0, bottom: map.rows, left: 0, right: map.columns }
@@ -45,4 +33,23 @@ pub fn Window.new(map: Board, viewer: Cell, range: Range?) -> Window {
     left: viewer.column - min(limit, viewer.column),
     right: viewer.column + 1 + min(limit, map.columns - 1 - viewer.column),
   }
+}
+
+pub fn Window.has(self, cell: Cell) -> Bool {
+  @top <= cell.row < @bottom and @left <= cell.column < @right
+}
+
+pub fn Window.size(self) -> Int { (@bottom - @top) * (@right - @left) }
+
+pub spec fn Window.is_on(self, map: Board) -> Bool {
+  0 <= @top and @bottom <= map.rows and 0 <= @left and @right <= map.columns
+}
+
+// It has each cell of the map that's no more rows or columns from the viewer than the range.
+pub spec fn Window.surrounds(self, map: Board, viewer: Cell, range: Range?) -> Bool {
+  steps = range else board.max_extent
+  @top <= max(viewer.row - steps, 0)
+    and @bottom >= min(viewer.row + steps + 1, map.rows)
+    and @left <= max(viewer.column - steps, 0)
+    and @right >= min(viewer.column + steps + 1, map.columns)
 }

@@ -112,3 +112,17 @@ proof fn one_step(map: Board, ray: Ray, side: Side) {
     cases side
   }
 }
+
+// The center line never gets more rows or columns from its first cell than its last is steps away.
+pub proof fn strays_no_farther(ray: Ray, edge: Edge, beyond: Cell) {
+  require ray.lane == 0 and crosses(ray, edge)
+  require way(edge.cell, beyond).x == step(edge.side).x
+    and way(edge.cell, beyond).y == step(edge.side).y
+
+  claim (beyond.row - ray.from.row).abs() <= steps_between(ray.from, ray.to)
+  claim (beyond.column - ray.from.column).abs() <= steps_between(ray.from, ray.to)
+
+  center = way(ray.from, beyond)
+  meets_both_cells(ray, edge, beyond)
+  stays_nearby(course(ray), center.x, center.y)
+}
