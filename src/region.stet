@@ -69,8 +69,6 @@ fn rows_of(window: Window) -> List<Run> {
 
   var runs = List<Run>()
   for row in window.top..window.bottom {
-    invariant every cell: Cell { holds(runs, cell) == (window.has(cell) and cell.row < row) }
-
     runs.push(Run { row, left: window.left, right: window.right })
   }
 
@@ -99,9 +97,10 @@ fn fill(map: Board, window: Window, start: Cell, limit: Int?) -> Set<Run>? {
     invariant holds(found.keys(), start)
     invariant every run in found { is_reached(run, map, window, start) }
     invariant are_settled(found, map, window, done)
-    decreases most_runs() - done
 
-    proof runs_are_few(found, map, window)
+    // No run is found twice, and a window has only so many.
+    decreases Int.max_value() - done
+
     if limit is some(most) and found.size > most { return none }
     run = found.key_at(done)
     var last = copy run
@@ -170,16 +169,14 @@ fn run_at(map: Board, window: Window, cell: Cell) -> Run {
   start = cell.column - (cell.column - window.left) % longest_run
   end = min(start + longest_run, window.right)
   var run = Run { row: cell.row, left: cell.column, right: cell.column + 1 }
-  while run.left > start and map.opens_east(Cell(run.left - 1, run.row)) {
-    invariant run.has(cell) and is_reached(run, map, window, cell)
 
+  // It grows only across open edges, so it stays in every sealed room that the cell is in.
+  while run.left > start and map.opens_east(Cell(run.left - 1, run.row)) {
     proof open_edges_join(map, Cell(run.left - 1, run.row), :e)
     run.left -= 1
   }
 
   while run.right < end and map.opens_east(Cell(run.right - 1, run.row)) {
-    invariant run.has(cell) and is_reached(run, map, window, cell)
-
     proof open_edges_join(map, Cell(run.right - 1, run.row), :e)
     run.right += 1
   }

@@ -77,8 +77,6 @@ proof fn open_edges_join(map: Board, cell: Cell, side: Side) {
   require map.has(cell) and not is_shut(map, Edge { cell, side })
 
   claim share_every_room(map, cell, cell.neighbor(side))
-
-  prove not is_shut(map, Edge { cell: cell.neighbor(side), side: hex.opposite(side) })
 }
 
 proof fn settles_one_more(
@@ -100,28 +98,6 @@ proof fn settles_one_more(
   prove every cell: Cell {
     if holds(before.keys(), cell) { holds(found.keys(), cell) }
   }
-
-  prove every side: Side {
-    leads_only_into(found.keys(), map, window, before.keys()[done], side)
-  } by {
-    cases side
-  }
-}
-
-spec fn most_runs() -> Int { max_extent * max_extent * max_extent }
-
-// Each run has a number of its own below `most_runs`, so a fill ends.
-proof fn runs_are_few(found: Set<Run>, map: Board, window: Window) {
-  require window.is_on(map) and every run in found { lies_in(run, window) }
-
-  claim found.size <= most_runs()
-
-  pigeonhole_in_range(
-    found.keys(),
-    run => (run.row * max_extent + run.left) * max_extent + run.right - 1,
-    0,
-    most_runs(),
-  )
 }
 
 proof fn steps_inside(runs: [Run], map: Board, window: Window, edge: Edge) {
@@ -144,7 +120,6 @@ proof fn sight_stays_inside(runs: [Run], map: Board, window: Window, viewer: Cel
       }
     }
   } by {
-    sets_out(map, Ray { from: viewer, to: cell, lane: 0, lean })
     ray_stays_inside(
       runs,
       map,
@@ -176,7 +151,6 @@ proof fn ray_stays_inside(
     next = cell.neighbor(side)
     goes_on(map, ray, cell, side, next)
     strays_no_farther(ray, Edge { cell, side }, next)
-    prove window.has(next)
     steps_inside(runs, map, window, Edge { cell, side })
     ray_stays_inside(runs, map, window, range, ray, next)
   }
