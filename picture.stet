@@ -121,8 +121,8 @@ pub fn parse(text: Str) -> Board fails BadMap {
   map
 }
 
-// The position of the first whole bottom wall. A damaged one counts too, if it's below the last row
-// of cells, so that its mistake is put at the right column.
+// The position of the first whole bottom wall. A damaged one counts too, if no row of cells follows
+// it, so that its mistake is put at the right column.
 fn find_bottom_wall(lines: [Line], columns: Extent) -> Int? {
   whole = ` \ /`.repeat(columns)
   last_row = lines.find_last_where(line => line.text.trim_start().starts_with("|")) else 0
@@ -132,7 +132,7 @@ fn find_bottom_wall(lines: [Line], columns: Extent) -> Int? {
     // Between two rows, the rim has one more edge, which is at the east and the west end by turns.
     rim_goes_on = text.size == 4 * columns + 2
       and if index % 4 == 2 { text.ends_with(`\`) } else { text.starts_with(" /") }
-    if text.trim_start() == whole.trim_start() or (index > last_row and not rim_goes_on) {
+    if text.trim_start() == whole.trim_start() or (index >= last_row and not rim_goes_on) {
       return index
     }
   }

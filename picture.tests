@@ -155,6 +155,18 @@ test "a wrong character gets its column, even if a later line is stray or missin
   }
 }
 
+test "any wrong character in the bottom wall gets its column" {
+  lines = draw(Board(2, each(1, 2))).lines().map(line => "{line}")
+  last = lines.size - 1
+  for at in 0..lines[last].size {
+    for char in ".|+'".chars {
+      var damaged = copy lines
+      damaged[last] = "{lines[last][..at]}{char}{lines[last][at + 1..]}"
+      expect error_in(damaged.join("\n")).starts_with("line {last + 1}, column {at + 1}: ")
+    }
+  }
+}
+
 test "a wall from rim to rim ends the map only if the rim ends with it" {
   var map = Board(2, 3)
   for cell in cells_of(map) {
