@@ -1,11 +1,10 @@
 # Notes
 
 ## Open questions
-- **May `--nearest` name an enemy that the team doesn't see?** The ticket says that an enemy is a
-  unit of any other team. But the lines are part of the picture that a player is handed, and naming
-  a hidden enemy and its cell would break rule 9. We keep that rule: only enemies that the picture
-  shows are named, and with none in sight the line says `no enemy`. All of the ticket's cases agree.
-  The alternative is to exempt these lines from rule 9, and keep them from the players.
+- **With a range, may sealed cells still cost time?** They should add none, but calls with a range
+  also mustn't get slower, and finding a cluttered room took up to 4 times as long as looking at all
+  that's in range. So with a short range, or on cluttered ground, all that's in range is looked at.
+  With no range, sealed cells never are.
 
 ## Rules that must always hold
 1. If I can see you, you can see me, and we have the same cover from each other.
@@ -28,6 +27,7 @@
 13. A file gives the same answer, or the same complaint, whether its lines end in LF, CRLF or CR.
 14. A map with a mistake in it is refused with the number of the line to look at, if it has any line
     that isn't skipped.
+15. With no range, cells that are sealed off from a viewer add no work to what it or its team sees.
 
 ## Other rules
 - A cell sees itself, with no cover, and is part of its own view.
@@ -44,7 +44,7 @@
   is refused wherever it stands.
 - Of several mistakes, the command reports the first in this order: the form of its arguments, the
   map, the doors, the units file, the team.
-- A team's name may begin with `-`. If it's also one of the command's options, such as `--nearest`,
-  it has to follow `--`.
+- A team's name may begin with `-`. If it's one of the command's options, such as `--nearest`, or is
+  like one with a single dash, such as `-range`, it has to follow `--`.
 - To the library, a team with no units is no mistake, and sees nothing.
 - A unit's nearest enemy may be one that only a teammate sees, and so may be farther than the range.

@@ -68,17 +68,20 @@ bob 6,6: orc 4,5 2
 `contacts` prints each pair of units on different teams that see each other, in the file's order:
 the name and shelter of each, and their distance. `fog` draws a picture to hand to one team's
 player. It has the cells that any of the team's units sees, their walls and doors, and the rim. A
-cell that holds both a friend and an enemy shows `!`.
+cell that holds both a friend and an enemy shows `!`. The picture has no other walls, so it may lack the
+very wall that hides a cell. So may `known_map`, and a game must work out sight on the real map.
 
 With `--nearest`, `fog` adds a line for each of the team's units, in the file's order: its name and
 cell, and then its nearest enemy's name, cell and distance. Of enemies that are equally near, the
 earliest in the file is named. Only enemies that some unit of the team sees count, so the lines give
-no hidden one away. If the team sees none, a line is as in `ann 1,3: no enemy`.
+no hidden one away. A line such as `ann 1,3: no enemy` means that none is in sight.
 
 Every command takes `--range N`, `--open` and `--close`. The last two can be repeated, and never
-change the file. The exit code is 0 for an answer, even "hidden" or no contacts, 1 for a mistake in
-the map or the units file, 2 for a wrong argument, a team with no unit or a file that can't be read,
-and 3 if output was lost. If the reader of a pipe goes away, as `head` does, it's 141.
+change the file. Of several ranges the last counts, but any bad one is refused.
+
+The exit code is 0 for an answer, even "hidden" or no contacts, 1 for a mistake in the map or the
+units file, 2 for a wrong argument, a team with no unit or a file that can't be read, and 3 if
+output was lost. If the reader of a pipe goes away, as `head` does, it's 141.
 
 ## Maps
 
@@ -188,14 +191,31 @@ test "an archer at a corner" {
 A call fails with a `board.Problem` for a cell that's off the map, a change to the rim, or a door that
 isn't there. A map may have up to 100 million rows or columns, which keeps the arithmetic in 64 bits.
 
-A view follows a line to each cell that's in range. With a range, its time grows with the cube of
-that, whatever the map's size: on open ground it's about 0.3 s for a range of 100. With none, it
-grows with the number of cells times the map's longer side. From a corner of an open field it then
-takes about 0.05 s for 100 by 100 cells, but 3 s for as many in one row, and 50 s for 1,000 by
-1,000. `contacts` considers every pair of units, which takes 5 s for 30,000 of them with a range of
-10. Reading or drawing a map, and `known_map`, always cover all of it, which takes about 0.1 s at
-1,000 by 1,000. `nearest_enemies` measures from each of the team's units to each enemy in sight,
-which takes about 1 s for 15,000 of each, and a minute for 100,000.
+## What it costs
+
+A view follows a line to each cell that's in range and isn't sealed off from the viewer. With a
+range, its time grows with the cube of that, whatever the map's size: on open ground it's about
+0.3 s for a range of 100. If the range is short or the ground is cluttered, it looks at the sealed
+cells in range too, since that's quicker than finding them.
+
+With no range, cells that walls and closed doors seal off cost nothing, but large rooms still do.
+Rooms that are joined by a gap or an open door count as one.
+
+- **A view** grows with the number of cells in the viewer's room, times the length of the lines to
+  them. From a corner of an open field it takes about 0.05 s for 100 by 100 cells, but 3 s for as
+  many in one row, and 50 s for 1,000 by 1,000.
+- **`fog`** and `seen_by` follow a line from each of the team's units to each cell of its room that
+  no earlier one sees. For a team of 100 on 1,000 by 1,000, that takes about 0.1 s in sealed rooms
+  of 10 by 10, but 13 s if open doors join them all, and 7 s on an open field. Where a large room
+  has much that stays hidden, each unit can add seconds, so a large team can take minutes.
+- **`contacts`** considers every pair of units, and follows the line between each two enemies until
+  it meets a wall. For two teams of 1,500 on 1,000 by 1,000, that takes about 0.5 s in those sealed
+  rooms, and 27 s on an open field. Twice the units take four times as long. With a range of 10,
+  30,000 units take 5 s.
+
+Reading or drawing a map, and `known_map`, always cover all of it, which takes about 0.1 s at 1,000
+by 1,000. `nearest_enemies` measures from each of the team's units to each enemy in sight, which
+takes about 1 s for 15,000 of each, and a minute for 100,000.
 
 ## What's proved, and what's tested
 
@@ -255,10 +275,12 @@ Only tested:
 - All else that the command does: its drawings, lists, doors, range, messages and exit codes, and
   the session shown above. So it's only tested that `fog` prints no more than the library lets a
   team know, and that `--nearest` leaves the picture above its lines as it was.
-- That maps and units files are read as they're written, that any other text is refused, and which
-  line is blamed.
+- That maps and units files are read as they're written, with any line endings, that any other text
+  is refused, and which line is blamed.
 - That the map's size adds no work to a view with a range. It's proved only that the rectangle of
   cells to look at is at most 2N + 1 across, for a range of N (src/window.stet).
+- That sealed cells add no time. It's proved only that, with no range, none of the cells that are
+  chosen to be looked at is sealed off from the viewer (src/region.stet).
 - The order of a view, and which `Problem` a refusal names.
 - That another project can add the library and run the example above.
 
