@@ -261,3 +261,29 @@ test "the first line that no map could go on with is named" (plan: Plan, slips: 
   named = message.strip_prefix("line ")?.split_in(ascii_set(",:"))[0].to_int()
   expect (named, message.contains("unfinished")) == line_to_blame(rows)
 }
+
+// A line below a row that fits neither as the bottom wall nor as a line between two rows gets the
+// complaint of the one that it was likelier meant to be.
+test "a wrong line below a row is taken for the bottom wall if it's a whole one, or ends the map" {
+  top = draw(Board(2, 3)).lines()[..4].join("\n")
+  as_bottom = "line 5, column 2: expected a space"
+  as_between = "line 5, column 2: expected / for the wall around the map"
+  row = "\n| .   . |"
+  expect error_in("{top}\n \\ / \\ /{each("", row)}") == as_bottom
+  expect error_in("{top}\n \\ / \\ x") == as_bottom
+  expect error_in("{top}\n \\ / \\ x{row}") == as_between
+  expect error_in("{top}\n \\       /") == as_bottom
+  expect error_in("{top}\n \\       /{row}") == as_between
+}
+
+test "a wrong last line is taken for one between rows if it has their width, and the rim goes on" {
+  lines = draw(Board(2, 3)).lines()
+  (kept, last, place) = each(
+    (2, ` \ x     \`, "3, column 4: expected / for a wall"),
+    (2, ` \ x     x`, "3, column 4: expected / for the wall around"),
+    (2, ` \ x    \`, "3, column 4: expected / for the wall around"),
+    (4, ` / x     /`, "5, column 4: expected \\ for a wall"),
+    (4, ` / x    /`, "5, column 2: expected a space"),
+  )
+  expect error_in("{lines[..kept].join("\n")}\n{last}").starts_with("line {place}")
+}

@@ -100,6 +100,8 @@ test "a door can't be both opened and closed, by either name or in either order"
       == refusal
     expect run_command("look hall 0,0 1,0 --close {other} --close {closed} --open {opened}")
       == refusal
+    expect run_command("look maps/tower.txt 1,3 7,3 --open 6,3,w --close 5,3,e")
+      == refused(2, "the door at 5,3,e can't be both opened and closed")
   })
 }
 
@@ -446,5 +448,101 @@ test "every value of a repeated option is checked, and the last range counts" wi
         expect run_command("{command} {damaged.join(" ")}") == refusal
       }
     }
+  })
+}
+
+test "view shows what's visible through a door that's named from its other side" with scenarios {
+  expected = [
+    `    0   1   2   3   4   5   6   7   8   9  10`,
+    `   / \ / \ / \ / \ / \ / \ / \ / \ / \ / \ / \`,
+    `0 | 1                                         |`,
+    `   \                                           \`,
+    `1   | 1   1     | 2                             |`,
+    `   /                           / \ / \         /`,
+    `2 |         2   1   .   2     | .   . |       |`,
+    `   \                         /         \       \`,
+    `3   |                     1 ' .   .   . |       |`,
+    `   /                         \         /       /`,
+    `4 |                           | .   @ |       |`,
+    `   \             /             \ / \ '         \`,
+    `5   |           |                     .   2     |`,
+    `   /                                           /`,
+    `6 |                                 2   .   1 |`,
+    `   \ / \ / \ / \ / \ / \ / \ / \ / \ / \ / \ /`,
+    "@ viewer   . exposed   1 light, 2 medium, 3 heavy cover   blank: hidden\n",
+  ].join("\n")
+  with_tool(() => {
+    expect run_command("view maps/tower.txt 8,4 --open 5,3,e") == printed(expected)
+  })
+}
+
+test "a range that's too long for an Int leaves the cover as it is" with scenarios {
+  var map = Board(9, 9)
+  map.place(Cell(3, 4).edge(:e), :wall)
+  map.place(Cell(2, 4).edge(:se), :wall)
+  with_tool(() => {
+    write_file("field", picture.draw(map))
+    expect run_command("look field 7,5 1,4 --range {"9".repeat(30)}")
+      == printed("visible, with heavy cover\n")
+  })
+}
+
+test "units in sealed rooms name an enemy that only one of them sees" with scenarios {
+  rooms = [
+    ` / \ / \ / \ / \ / \ / \ / \ / \ / \`,
+    `| .   .   . | .   .   . | .   .   . |`,
+    ` \   \       \           \           \`,
+    `  | . | .   . + .   . | . | .   .   . |`,
+    ` /           /           /           /`,
+    `| .   .   . | .   .   . | .   .   . |`,
+    ` \           \           \           \`,
+    `  | .   .   . | .   .   . | .   .   . |`,
+    `   \ / \ / \ / \ / \ / \ / \ / \ / \ /`,
+  ].join("\n")
+  units = "a -range 0,0\nb -range 7,1\nspy red 3,1\nc -range 2,3\nd -range 1,1\norc red 8,3\n"
+  expected = [
+    `    0   1   2   3   4   5   6   7   8`,
+    `   / \ / \ / \ / \ / \ / \ / \ / \ / \`,
+    `0 | @   .   . |           | .   .   . |`,
+    `   \   \       \           \           \`,
+    `1   | . | @   . +           | .   @   . |`,
+    `   /           /           /           /`,
+    `2 | .   .   . |           | .   .   . |`,
+    `   \           \           \           \`,
+    `3   | .   .   @ |           | .   .   ! |`,
+    `     \ / \ / \ / \ / \ / \ / \ / \ / \ /`,
+    "@ team   ! enemy   . seen   blank: hidden",
+    "a 0,0: orc 8,3 10",
+    "b 7,1: orc 8,3 2",
+    "c 2,3: orc 8,3 6",
+    "d 1,1: orc 8,3 8\n",
+  ].join("\n")
+  with_tool(() => {
+    write_file("rooms", rooms)
+    write_file("units", units)
+    expect run_command("fog --nearest rooms units -- -range") == printed(expected)
+  })
+}
+
+test "a map ends at its bottom wall, and not at a wall from rim to rim" with scenarios {
+  start = [` / \ / \`, `| .   . |`, ` \ / \ / \`, `  | .   . |`, ` / \ / \ /`].join("\n")
+  with_tool(() => {
+    write_file("map", start + "\n| .   . |\n \\ / \\ /\n")
+    expect run_command("list map 1,1") == printed("0,1 exposed\n1,1 exposed\n")
+    write_file("map", start + "\n")
+    expect run_command("list map 1,1")
+      == refused(1, "line 5: the map is unfinished, as it has no bottom wall")
+  })
+}
+
+test "a damaged bottom wall and an empty map are refused" with scenarios {
+  damaged = [` / \ / \`, `| .   . |`, ` \       \`, `  | .   . |`, `   | / \ /`].join("\n")
+  with_tool(() => {
+    write_file("map", damaged + "\n")
+    expect run_command("look map 0,0 1,0")
+      == refused(1, "line 5, column 4: expected \\ for the wall around the map")
+    write_file("map", "# Nothing yet\n\n")
+    expect run_command("view map 0,0")
+      == refused(1, "a map needs a row of cells, and a line of edges above and below each row")
   })
 }
