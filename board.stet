@@ -52,6 +52,16 @@ pub fn Board.new(columns: Extent, rows: Extent) -> Board {
   Board { columns, rows, edges: List.filled(rows, List.filled(columns, OwnEdges {})) }
 }
 
+// Adds a row to the south of a map that's being read.
+internal fn Board.add_row(edit self) {
+  proved require @rows < max_extent
+
+  claim @columns == old @columns and @rows == old @rows + 1
+
+  @edges.push(List.filled(@columns, OwnEdges {}))
+  @rows += 1
+}
+
 pub fn Board.has(self, cell: Cell) -> Bool { 0 <= cell.column < @columns and 0 <= cell.row < @rows }
 
 // Is the edge between two cells of the map?

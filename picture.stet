@@ -34,27 +34,55 @@ pub BadMap is Shown {
   }
 }
 
-// What one character of the picture stands for.
-type Slot = cell(Cell) | edge(Edge) | gap
+// What one character of the picture stands for. An `edge` lies between two cells.
+type Slot = cell(Cell) | edge(Edge) | rim(Side) | gap
 
-// A cell takes four characters across and two lines down. `line` and `at` count from 0.
-fn slot(map: Board, line: Int, at: Int) -> Slot {
+// Where everything stands in the picture of a map of this size. Its lines, and the characters in
+// them, count from 0.
+data Layout { columns: Extent, rows: Size }
+
+// A cell takes this many characters across, and two lines down.
+const cell_width = 4
+
+fn Layout.of(map: Board) -> Layout { Layout { columns: map.columns, rows: map.rows } }
+
+fn Layout.has(self, cell: Cell) -> Bool { 0 <= cell.column < @columns and 0 <= cell.row < @rows }
+
+fn Layout.last_line(self) -> Int { 2 * @rows }
+
+// Reading or drawing a map takes much longer if this and `slot_beside` aren't inlined.
+inline fn Layout.slot(self, line: Int, at: Int) -> Slot {
   // A line of edges belongs to the row below it.
   row = line / 2
   across = at - 2 * (row % 2)
-  cell = Cell(across.floor_div(4), row)
-  side: Side = match (line % 2, across.floor_mod(4)) {
-    (0, 1) => :nw
-    (0, 3) => :ne
-    (1, 0) => :w
-    (1, 2) if map.has(cell) => return :cell(cell)
-    else => return :gap
+  cell = Cell(across.floor_div(cell_width), row)
+  match (line % 2, across.floor_mod(cell_width)) {
+    (0, 1) => @slot_beside(cell, :nw)
+    (0, 3) => @slot_beside(cell, :ne)
+    (1, 0) => @slot_beside(cell, :w)
+    (1, 2) if @has(cell) => :cell(cell)
+    else => :gap
   }
-
-  if map.has(cell) or map.has(cell.neighbor(side)) { :edge(cell.edge(side)) } else { :gap }
 }
 
-fn line_width(map: Board) -> Int { 4 * map.columns + 3 }
+inline fn Layout.slot_beside(self, cell: Cell, side: Side) -> Slot {
+  if @has(cell) and @has(cell.neighbor(side)) { return :edge(cell.edge(side)) }
+  if @has(cell) or @has(cell.neighbor(side)) { :rim(side) } else { :gap }
+}
+
+// A line ends with the rim, which is less than a cell past the end of the top wall.
+fn Layout.width(self, line: Int) -> Int {
+  for at in reverse 0..cell_width * (@columns + 1) - 1 {
+    if @slot(line, at) is :rim(_) { return at + 1 }
+  }
+
+  0
+}
+
+// The character of the rim that stands here, or else a space.
+fn Layout.outline(self, line: Int, at: Int) -> Char {
+  if @slot(line, at) is :rim(side) { glyph(:wall, side) } else { ' ' }
+}
 
 table glyph(barrier: Barrier, side: Side) -> Char {
   :nothing     | _          => ' '
@@ -67,18 +95,19 @@ table glyph(barrier: Barrier, side: Side) -> Char {
 
 // Draws the map, with `mark` choosing what's shown in each cell.
 pub fn draw_marked(map: Board, mark: fn(Cell) -> Char) -> Text {
+  layout = Layout.of(map)
   var picture = ""
-  for line in 0..=2 * map.rows {
-    var text = ""
-    for at in 0..line_width(map) {
-      text.push_char(match slot(map, line, at) {
+  for line in 0..=layout.last_line() {
+    for at in 0..layout.width(line) {
+      picture.push_char(match layout.slot(line, at) {
         :cell(cell) => mark(cell)
         :edge(edge) => glyph(map.barrier(edge), edge.side)
+        :rim(side) => glyph(:wall, side)
         :gap => ' '
       })
     }
 
-    picture.add("{text.trim_end()}\n")
+    picture.add("\n")
   }
 
   picture
@@ -87,57 +116,61 @@ pub fn draw_marked(map: Board, mark: fn(Cell) -> Char) -> Text {
 // Draws the map as `parse` reads it.
 pub fn draw(map: Board) -> Text { draw_marked(map, _ => '.') }
 
-// Reads a picture. Blank lines, and lines that begin with #, are skipped. A mistake names the first
-// line with which the lines so far are neither a map nor the start of one, or else the last line.
+// Reads a picture from the top, until a line doesn't fit. That line is named, or the last one if
+// the picture stops too soon. Blank lines, and lines that begin with #, are skipped.
 pub fn parse(text: Str) -> Board fails BadMap {
   claim never panics
   claim terminates
 
   lines = content_lines(text)
   top = lines.first() else fail BadMap.empty
-  columns = Extent.of(max(top.text.size / 4, 1)) else fail BadMap.too_large(top.number)
 
-  // With no bottom wall, the lines are read as the start of a map that goes on below them.
-  bottom = find_bottom_wall(lines, columns) else lines.size
-  rows = min(bottom.ceil_div(2), max_extent)
-
-  // Reading stops at the first line that's too short, so the board needs no rows below that. A
-  // small file then can't ask for a huge one.
-  first_short = lines.find_where(line => line.text.size < 4 * columns) else lines.size
-  var map = Board(columns, min(rows, first_short / 2 + 1))
+  // The map grows as its rows are read, so a small file can't ask for a huge one.
+  var map = first_row(top)
   for index, line in lines {
-    if index > bottom { fail BadMap.extra_line(line.number) }
-    if index == 2 * max_extent and index < bottom { fail BadMap.too_large(line.number) }
-    if index == first_short { fail BadMap.short_line(line.number) }
-    for at in 0..max(line.text.size, line_width(map)) {
-      found = if at < line.text.size { Char(line.text[at]) } else { ' ' }
-      if read_slot(edit map, slot(map, index, at), found) is some(expected) {
-        fail BadMap.unexpected(line.number, at + 1, expected)
-      }
+    layout = Layout.of(map)
+    if index > layout.last_line() { fail BadMap.extra_line(line.number) }
+    if index == layout.last_line() and not is_bottom_wall(layout, line.text, lines[index + 1..]) {
+      add_row(edit map, line)
     }
+
+    read_line(edit map, index, line)
   }
 
-  if bottom == lines.size { fail BadMap.unfinished(lines[bottom - 1].number) }
+  if lines.size <= Layout.of(map).last_line() {
+    fail BadMap.unfinished(lines[lines.size - 1].number)
+  }
+
   map
 }
 
-// The position of the first whole bottom wall. A damaged one counts too, if no row of cells follows
-// it, so that its mistake is put at the right column.
-fn find_bottom_wall(lines: [Line], columns: Extent) -> Int? {
-  whole = ` \ /`.repeat(columns)
-  last_row = lines.find_last_where(line => line.text.trim_start().starts_with("|")) else 0
-  for index in 2..lines.size by 2 {
-    text = lines[index].text
+// A map of one row, which is as wide as its top wall.
+fn first_row(top: Line) -> Board fails BadMap {
+  columns = Extent.of(max(top.text.size / cell_width, 1)) else fail BadMap.too_large(top.number)
+  Board(columns, 1)
+}
 
-    // Between two rows, the rim has one more edge, which is at the east and the west end by turns.
-    rim_goes_on = text.size == 4 * columns + 2
-      and if index % 4 == 2 { text.ends_with(`\`) } else { text.starts_with(" /") }
-    if text.trim_start() == whole.trim_start() or (index >= last_row and not rim_goes_on) {
-      return index
-    }
+fn add_row(edit map: Board, above: Line) fails BadMap {
+  if map.rows == max_extent { fail BadMap.too_large(above.number) }
+  map.add_row()
+}
+
+// Puts what a line shows on the map, or fails if it doesn't fit there.
+fn read_line(edit map: Board, index: Int, line: Line) fails BadMap {
+  layout = Layout.of(map)
+  width = layout.width(index)
+
+  // A line that's at least as long as the top wall gets the column of what it lacks.
+  if line.text.size < width and line.text.size < layout.width(0) {
+    fail BadMap.short_line(line.number)
   }
 
-  none
+  for at in 0..max(line.text.size, width) {
+    found = if at < line.text.size { Char(line.text[at]) } else { ' ' }
+    if read_slot(edit map, layout.slot(index, at), found) is some(expected) {
+      fail BadMap.unexpected(line.number, at + 1, expected)
+    }
+  }
 }
 
 // Puts what a character shows on the map. If it doesn't belong there, returns what does.
@@ -145,16 +178,51 @@ fn read_slot(edit map: Board, slot: Slot, found: Char) -> Text? {
   match slot {
     :gap => if found != ' ' { return "a space" }
     :cell(_) => if found != '.' { return ". for a cell" }
-    :edge(edge) if map.is_inner(edge) => {
+    :edge(_) if found == ' ' => {}  // A new row has nothing on it.
+    :edge(edge) => {
       barrier = Barrier.all.first_where(barrier => glyph(barrier, edge.side) == found)
         else return "{glyph(:wall, edge.side)} for a wall, + or ' for a door, or a space"
       map.place(edge, barrier) catch _ { panic("an inner edge can hold anything") }
     }
-    :edge(edge) => {
-      wall = glyph(:wall, edge.side)
+    :rim(side) => {
+      wall = glyph(:wall, side)
       if found != wall { return "{wall} for the wall around the map" }
     }
   }
 
   none
+}
+
+// Is the line below the last row so far meant as the bottom wall, and not as the top of another
+// row? If it fits as either, this says which. If it fits as neither, it's refused both ways, and
+// this guess only decides how the mistake is described.
+fn is_bottom_wall(layout: Layout, text: Str, below: [Line]) -> Bool {
+  has_cells_below = below.any(line => line.text.trim_start().starts_with("|"))
+  if has_cells_below { is_whole_wall(layout, text) } else { not rim_goes_on(layout, text) }
+}
+
+// Would this be the bottom wall if it were rightly indented?
+fn is_whole_wall(layout: Layout, text: Str) -> Bool {
+  wall = text.trim_start()
+  line = layout.last_line()
+  width = layout.width(line)
+  indent = width - wall.size
+  indent >= 0 and every at in 0..width {
+    layout.outline(line, at) == if at < indent { ' ' } else { Char(wall[at - indent]) }
+  }
+}
+
+// With another row, the rim would have one more edge in this line. Does the text have that edge,
+// and is it as wide as the line would then be?
+fn rim_goes_on(layout: Layout, text: Str) -> Bool {
+  line = layout.last_line()
+  taller = Layout { ..layout, rows: layout.rows + 1 }
+  if text.size != taller.width(line) { return false }
+  for at, byte in text.bytes {
+    if layout.slot(line, at) is :gap and taller.slot(line, at) is :rim(side) {
+      return Char(byte) == glyph(:wall, side)
+    }
+  }
+
+  false
 }
