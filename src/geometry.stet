@@ -133,3 +133,16 @@ pub spec fn is_sealed(map: Board, room: Set<Cell>) -> Bool {
     }
   }
 }
+
+// Neither cell is sealed off from the other.
+pub spec fn share_every_room(map: Board, a: Cell, b: Cell) -> Bool {
+  every room: Set<Cell> {
+    if is_sealed(map, room) { room.has(a) == room.has(b) }
+  }
+}
+
+pub proof fn open_edges_join(map: Board, cell: Cell, side: Side) {
+  require map.has(cell) and not is_shut(map, Edge { cell, side })
+
+  claim share_every_room(map, cell, cell.neighbor(side))
+}

@@ -7,7 +7,7 @@ part proofs/walk
 import ../board { Board }
 import ./geometry {
   Vector, across, along, course, crosses, crosses_nothing, crosses_nothing_nearby, is_nearby,
-  is_right_of, is_sealed, progress, reach, steps_between, way,
+  is_right_of, open_edges_join, progress, reach, share_every_room, steps_between, way,
 }
 import ../hex { Cell, Edge, Point, Side, clockwise, corner, counterclockwise, opposite, step }
 
@@ -24,29 +24,18 @@ pub fn Ray.is_clear(self, map: Board) -> Bool {
   require map.has(@from) and map.has(@to)
 
   claim result == crosses_nothing(map, self)
-  claim every room: Set<Cell> {
-    if result and is_sealed(map, room) { room.has(@to) == room.has(@from) }
-  }
-
+  claim if result { share_every_room(map, @from, @to) }
   claim never panics
   claim terminates
 
   ahead = heading(@direction())
   var cell = @from
-  proof starts_and_ends_inside(self)
+  proof sets_out(map, self)
   while cell != @to {
-    invariant map.has(cell)
-    invariant cell == @to or passes_through(self, cell)
-
-    // The walk never overshoots its last cell, and nothing that the ray has crossed so far is shut.
-    invariant 0 <= progress(self, cell) <= progress(self, @to)
-    invariant is_clear_up_to(map, self, cell)
+    invariant reaches(map, self, cell)
 
     // The walk only crosses open edges, so it never enters or leaves a sealed room.
-    invariant every room: Set<Cell> {
-      if is_sealed(map, room) { room.has(cell) == room.has(@from) }
-    }
-
+    invariant share_every_room(map, @from, cell)
     decreases progress(self, @to) - progress(self, cell)
 
     side = @exit(cell, ahead)
@@ -54,7 +43,7 @@ pub fn Ray.is_clear(self, map: Board) -> Bool {
     proof steps_on(self, cell, side, next)
     if map.barrier(cell.edge(side)).blocks_sight { return false }
     proof stays_clear(map, self, cell, side, next)
-    proof stays_in_rooms(map, cell, side, next)
+    proof open_edges_join(map, cell, side)
     cell = cell.neighbor(side)
   }
 

@@ -6,7 +6,9 @@
 part proofs/fill
 
 import ../board { Board, max_extent }
-import ./geometry { crosses_nothing, is_sealed, is_shut, progress, steps_between }
+import ./geometry {
+  crosses_nothing, is_shut, open_edges_join, progress, share_every_room, steps_between,
+}
 import ../hex { Cell, Edge, Side }
 import ../hexsight { Range }
 import ./open_ground { strays_no_farther }

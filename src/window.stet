@@ -2,7 +2,6 @@
 import ../board { Board }
 import ../hex { Cell }
 import ../hexsight { Range }
-import ./rules { is_in_range }
 
 // The rows from `top` and the columns from `left`, up to but not including `bottom` and `right`.
 pub data Window { top: Int, bottom: Int, left: Int, right: Int }
@@ -11,19 +10,12 @@ pub data Window { top: Int, bottom: Int, left: Int, right: Int }
 pub fn Window.new(map: Board, viewer: Cell, range: Range?) -> Window {
   proved require map.has(viewer)
 
-  claim 0 <= result.top <= viewer.row < result.bottom <= map.rows
-  claim 0 <= result.left <= viewer.column < result.right <= map.columns
-  claim every cell: Cell {
-    if map.has(cell) and is_in_range(viewer, cell, range) {
-      result.top <= cell.row < result.bottom and result.left <= cell.column < result.right
-    }
-  }
-
+  claim result.is_on(map) and result.has(viewer)
+  claim result.surrounds(map, viewer, range)
   claim if range is some(steps) {
     result.bottom - result.top <= 2 * steps + 1 and result.right - result.left <= 2 * steps + 1
   }
 
-  claim result.surrounds(map, viewer, range)
   claim never panics
 
   limit = range else return Window { top: 0, bottom: map.rows, left: 0, right: map.columns }

@@ -19,13 +19,6 @@ pub spec fn covers(runs: [Run], map: Board, viewer: Cell, range: Range?) -> Bool
   }
 }
 
-// Neither cell is sealed off from the other.
-pub spec fn share_every_room(map: Board, a: Cell, b: Cell) -> Bool {
-  every room: Set<Cell> {
-    if is_sealed(map, room) { room.has(a) == room.has(b) }
-  }
-}
-
 spec fn lies_in(run: Run, window: Window) -> Bool {
   window.top <= run.row < window.bottom and window.left <= run.left < run.right <= window.right
 }
@@ -71,12 +64,6 @@ spec fn is_closed(runs: [Run], map: Board, window: Window) -> Bool {
   every run in runs {
     lies_in(run, window) and every side: Side { leads_only_into(runs, map, window, run, side) }
   }
-}
-
-proof fn open_edges_join(map: Board, cell: Cell, side: Side) {
-  require map.has(cell) and not is_shut(map, Edge { cell, side })
-
-  claim share_every_room(map, cell, cell.neighbor(side))
 }
 
 proof fn settles_one_more(

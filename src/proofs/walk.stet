@@ -248,16 +248,7 @@ proof fn stays_clear(map: Board, ray: Ray, cell: Cell, side: Side, next: Cell) {
   }
 }
 
-proof fn stays_in_rooms(map: Board, cell: Cell, side: Side, next: Cell) {
-  require map.has(cell) and is_step(cell, side, next)
-  require not map.barrier(Edge { cell, side }).blocks_sight
-
-  claim every room: Set<Cell> {
-    if is_sealed(map, room) { room.has(cell) == room.has(next) }
-  }
-}
-
-// The rest lets a proof in another module follow a ray, one cell at a time.
+// The rest lets a loop, or a proof in another module, follow a ray one cell at a time.
 
 // The ray gets as far as this cell of the map without crossing anything that's shut.
 pub spec fn reaches(map: Board, ray: Ray, cell: Cell) -> Bool {
