@@ -1,15 +1,13 @@
 // What has to be visible. These laws speak only of rows, columns and walls, so they'd catch a rule
 // that hides too much even if the code followed it. None of this runs.
-part proofs/nearby
+part proofs/rectangle
 
 import ../board { Board }
-import ./geometry {
-  Vector, across, along, course, crosses, crosses_nothing, is_shut, progress, reach, steps_between,
-  way,
-}
+import ./geometry { course, crosses, crosses_nothing, is_shut, way }
 import ../hex { Cell, Edge, Side, step }
+import ./proofs/bounds { meets, meets_both_cells, stays_in_bounds }
 import ./ray { Lane, Lean, Ray }
-import ./rules { blocked_within, cover_of, is_open }
+import ./rules { is_open }
 import ../hexsight { can_see, look, view }
 
 // The cell is in the rectangle that has `a` and `b` at its corners, or within `margin` of it.

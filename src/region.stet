@@ -7,11 +7,12 @@ part proofs/fill
 
 import ../board { Board, max_extent }
 import ./geometry {
-  crosses_nothing, is_shut, open_edges_join, progress, share_every_room, steps_between,
+  course, crosses, crosses_nothing, is_shut, open_edges_join, progress, share_every_room,
+  steps_between, way,
 }
-import ../hex { Cell, Edge, Side }
+import ../hex { Cell, Edge, Side, step }
 import ../hexsight { Range }
-import ./open_ground { strays_no_farther }
+import ./proofs/bounds { meets_both_cells, stays_in_bounds }
 import ./ray { Lean, Ray, goes_on, reaches, sets_out, way_out }
 import ./rules { is_in_range, sees }
 import ./window { Window }

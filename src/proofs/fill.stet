@@ -87,6 +87,20 @@ proof fn settles_one_more(
   }
 }
 
+// The center line never gets more rows or columns from its first cell than its last is steps away.
+proof fn strays_no_farther(ray: Ray, edge: Edge, beyond: Cell) {
+  require ray.lane == 0 and crosses(ray, edge)
+  require way(edge.cell, beyond).x == step(edge.side).x
+    and way(edge.cell, beyond).y == step(edge.side).y
+
+  claim (beyond.row - ray.from.row).abs() <= steps_between(ray.from, ray.to)
+  claim (beyond.column - ray.from.column).abs() <= steps_between(ray.from, ray.to)
+
+  center = way(ray.from, beyond)
+  meets_both_cells(ray, edge, beyond)
+  stays_in_bounds(course(ray), center.x, center.y)
+}
+
 proof fn steps_inside(runs: [Run], map: Board, window: Window, edge: Edge) {
   require is_closed(runs, map, window) and holds(runs, edge.cell)
 
