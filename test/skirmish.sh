@@ -1,21 +1,10 @@
 #!/bin/sh
 # Runs the built program, $PROGRAM, on a large skirmish. It starts in an empty folder.
 set -eu
+. "$(dirname "$0")/support/maps.sh"
 
 # An open field of 1,000 by 1,000 cells.
-awk 'function repeat(text, n,  all) { while (n-- > 0) all = all text; return all }
-BEGIN {
-  n = 1000
-  cells = "|" repeat(" .  ", n - 1) " . |"
-  gap = repeat(" ", 4 * n - 1)
-  print repeat(" / \\", n)
-  for (row = 0; row < n; row++) {
-    print (row % 2 ? "  " : "") cells
-    if (row == n - 1) print "  " repeat(" \\ /", n)
-    else if (row % 2) print " /" gap "/"
-    else print " \\" gap "\\"
-  }
-}' > field
+rooms 1000 1000 1000 > field
 
 # 1,600 blue units, 25 cells apart, each with a red one 10 cells to its east.
 awk 'BEGIN {
@@ -24,9 +13,6 @@ awk 'BEGIN {
     print "r" column "-" row, "red", column + 10 "," row
   }
 }' > units
-
-# Counts a mark in a drawing, leaving out its legend.
-marks() { sed '$d' drawing | tr -cd "$1" | wc -c; }
 
 # There are 331 cells within 10 steps of a cell.
 test "$("$PROGRAM" list field 500,500 --range 10 | wc -l)" -eq 331

@@ -1,20 +1,12 @@
 #!/bin/sh
-# Runs the built program, $PROGRAM, on a large map. It starts in an empty folder.
+# Runs the built program, $PROGRAM, on a large field that's cut in two. It starts in an empty
+# folder.
 set -eu
+. "$(dirname "$0")/support/maps.sh"
 
 # A field of 300 by 300 cells, cut in two below row 149 by a wall with a closed door at 150,150,nw.
-awk 'function repeat(text, n,  all) { while (n-- > 0) all = all text; return all }
-BEGIN {
-  n = 300
-  print repeat(" / \\", n)
-  for (row = 0; row < n; row++) {
-    print (row % 2 ? "  " : "") "|" repeat(" .  ", n - 1) " . |"
-    if (row == n - 1) print "  " repeat(" \\ /", n)
-    else if (row == 149) print repeat(" / \\", 150) " + \\" repeat(" / \\", n - 151) " /"
-    else if (row % 2) print " /" repeat(" ", 4 * n - 1) "/"
-    else print " \\" repeat(" ", 4 * n - 1) "\\"
-  }
-}' > field
+# That door is in line 301, and takes the place of its 151st /.
+rooms 300 300 150 | sed '301s|/|+|151' > field
 
 # With the door closed, each half sees all of itself and nothing of the other.
 "$PROGRAM" list field 150,0 > north
