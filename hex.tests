@@ -1,4 +1,4 @@
-import ./src/boards { Plan, cells_of }
+import ./src/boards { Lookout, cells_of }
 import ./src/model
 
 test "odd rows lie half a cell to the east" {
@@ -38,9 +38,8 @@ test "distance counts steps from neighbor to neighbor" {
   expect Cell(0, 0).distance(Cell(99_999_999, 99_999_999)) == 149_999_999
 }
 
-test "distance is the length of the shortest walk on the map" (plan: Plan, column: u8, row: u8) {
-  map = plan.build()
-  start = Cell(column % plan.columns, row % plan.rows)
+test "distance is the length of the shortest walk on the map" (lookout: Lookout) {
+  (map, start) = lookout.build()
   expected = model.distances(map, start)
   for cell in cells_of(map) {
     expect start.distance(cell) == expected.get(cell)

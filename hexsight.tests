@@ -1,4 +1,4 @@
-import ./src/boards { Plan, cells_of, scatter }
+import ./src/boards { Lookout, cells_of, scatter, seal }
 import ./hex { Edge, Side }
 import ./src/model
 
@@ -62,8 +62,9 @@ fn check_against_model(map: Board, viewer: Cell) {
   }
 }
 
-test "sight, cover and shelter agree with the model, both ways" (plan: Plan, column: u8, row: u8) {
-  check_against_model(plan.build(), Cell(column % plan.columns, row % plan.rows))
+test "sight, cover and shelter agree with the model, both ways" (lookout: Lookout) {
+  (map, viewer) = lookout.build()
+  check_against_model(map, viewer)
 }
 
 test "long lines agree with the model too" {
@@ -74,12 +75,7 @@ test "nobody sees into a sealed room of any shape" (is_inside: [Bool; 25]) {
   var map = Board(5, 5)
   room = cells_of(map).filter(cell => is_inside[5 * cell.row + cell.column])
   outside = cells_of(map).filter(cell => not room.has(cell))
-  for cell in room {
-    for side in Side.all {
-      if outside.has(cell.neighbor(side)) { map.place(cell.edge(side), :wall) }
-    }
-  }
-
+  seal(edit map, room)
   for viewer in outside {
     for target in room { expect not can_see(map, viewer, target) }
   }
@@ -171,14 +167,12 @@ fn check_symmetry(map: Board, viewer: Cell, symmetry: Symmetry, is_on_odd_row: B
 }
 
 test "turning or mirroring a whole map moves its views with it" (
-  plan: Plan,
-  column: u8,
-  row: u8,
+  lookout: Lookout,
   symmetry: Symmetry,
   is_on_odd_row: Bool,
 ) {
-  viewer = Cell(column % plan.columns, row % plan.rows)
-  check_symmetry(plan.build(), viewer, symmetry, is_on_odd_row)
+  (map, viewer) = lookout.build()
+  check_symmetry(map, viewer, symmetry, is_on_odd_row)
 }
 
 test "long lines get the same answers in all twelve orientations" {
@@ -187,10 +181,9 @@ test "long lines get the same answers in all twelve orientations" {
   check_symmetry(map, each(Cell(0, 0), Cell(13, 11)), symmetry, is_on_odd_row: true)
 }
 
-test "a view lists the cells that the model sees, in order" (plan: Plan, column: u8, row: u8) {
-  map = plan.build()
+test "a view lists the cells that the model sees, in order" (lookout: Lookout) {
+  (map, viewer) = lookout.build()
   walls = model.walls_of(map)
-  viewer = Cell(column % plan.columns, row % plan.rows)
   expected = cells_of(map).filter_map(cell => {
     if model.look(walls, viewer, cell) is :visible(cover) { (cell, cover) } else { none }
   })
@@ -198,19 +191,13 @@ test "a view lists the cells that the model sees, in order" (plan: Plan, column:
   expect view(map, viewer).map((cell, cover) => (cell, cover)) == expected
 }
 
-test "all of an empty map is in view" (plan: Plan, column: u8, row: u8) {
-  viewer = Cell(column % plan.columns, row % plan.rows)
-  expect view(Board(plan.columns, plan.rows), viewer).size == plan.columns * plan.rows
+test "all of an empty map is in view" (lookout: Lookout) {
+  (map, viewer) = lookout.build()
+  expect view(Board(map.columns, map.rows), viewer).size == map.columns * map.rows
 }
 
-test "a range hides what's farther away, and changes nothing else" (
-  plan: Plan,
-  column: u8,
-  row: u8,
-  steps: u8,
-) {
-  map = plan.build()
-  viewer = Cell(column % plan.columns, row % plan.rows)
+test "a range hides what's farther away, and changes nothing else" (lookout: Lookout, steps: u8) {
+  (map, viewer) = lookout.build()
   range = Int(steps) % 10
   distances = model.distances(map, viewer)
   in_range = cells_of(map).filter(cell => distances.get(cell) is some(far) and far <= range)

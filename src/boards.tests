@@ -50,6 +50,18 @@ pub fn seal(edit map: Board, cells: [Cell], barrier: Barrier = :wall) {
 
 pub fn Plan.build(self) -> Board { scatter(@columns, @rows, @clutter, @seed) }
 
+// Any two numbers pick a cell of the map.
+fn cell_on(map: Board, column: u8, row: u8) -> Cell { Cell(column % map.columns, row % map.rows) }
+
+// A board, and a cell to look from.
+pub data Lookout { plan: Plan, column: u8, row: u8 }
+
+pub fn Lookout.build(self) -> (Board, Cell) {
+  map = @plan.build()
+  viewer = cell_on(map, @column, @row)
+  (map, viewer)
+}
+
 pub type Team = blue | red | wild
 pub data Post { team: Team, column: u8, row: u8 }
 type Posts = List<Post> where it.size <= 12
@@ -59,7 +71,7 @@ type Steps = Int where 0 <= it <= 9
 pub data Battle { plan: Plan, posts: Posts, range: Steps? }
 
 pub fn Post.unit_on(self, map: Board) -> Unit {
-  cell = Cell(@column % map.columns, @row % map.rows)
+  cell = cell_on(map, @column, @row)
   Unit { name: "{@team.name}-{@column}-{@row}", team: @team.name, cell }
 }
 
@@ -67,4 +79,12 @@ pub fn Battle.build(self) -> (Board, List<Unit>, Range?) {
   map = @plan.build()
   units = @posts.map(post => post.unit_on(map))
   (map, units, @range)
+}
+
+// The board, its units less any whose name is taken, and the lines of a units file that has those.
+pub fn Battle.write_out(self) -> (Board, List<Unit>, List<Text>) {
+  (map, posted, _) = @build()
+  units = Map.of(posted, unit => (unit.name, unit)).values()
+  lines = units.map(unit => "{unit.name} {unit.team} {unit.cell}")
+  (map, units, lines)
 }

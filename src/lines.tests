@@ -55,9 +55,8 @@ test "with any endings, each unit is read or the bad line is named" (
   battle: Battle,
   saving: Saving,
 ) {
-  (map, posted, _) = battle.build()
-  units = Map.of(posted, unit => (unit.name, unit)).values()
-  (text, mistake) = saving.apply(units.map(unit => "{unit.name} {unit.team} {unit.cell}"))
+  (map, units, lines) = battle.write_out()
+  (text, mistake) = saving.apply(lines)
   found = roster.parse(text, map) catch bad {
     expect mistake == bad.line
     return

@@ -1,5 +1,5 @@
 import ../board { Barrier }
-import ./boards { Battle, Plan, Post, cells_of, scatter }
+import ./boards { Battle, Lookout, Post, cells_of, scatter }
 import ../hex { Side }
 import ./model
 
@@ -64,9 +64,8 @@ fn painted(map: Board, viewer: Cell, margin: Int) -> Text {
   sheet + "@ viewer   . exposed   1 light, 2 medium, 3 heavy cover   blank: hidden\n"
 }
 
-test "a drawing agrees with the model" (plan: Plan, column: u8, row: u8) {
-  map = plan.build()
-  viewer = Cell(column % plan.columns, row % plan.rows)
+test "a drawing agrees with the model" (lookout: Lookout) {
+  (map, viewer) = lookout.build()
   expect drawing(map, viewer) == painted(map, viewer, margin: 1)
 }
 

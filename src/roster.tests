@@ -62,8 +62,6 @@ test "the first bad line is reported, whatever is wrong with it and with later o
 }
 
 test "units read back as they're written" (battle: Battle) {
-  (map, units, _) = battle.build()
-  distinct = Map.of(units, unit => (unit.name, unit)).values()
-  text = distinct.map(unit => "{unit.name} {unit.team} {unit.cell}\n").join("")
-  expect parse(text, map) == distinct
+  (map, units, lines) = battle.write_out()
+  expect parse(lines.map(line => "{line}\n").join(""), map) == units
 }
