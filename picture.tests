@@ -62,23 +62,29 @@ fn Splice.apply(self, line: Str) -> Text {
   "{line[..start]}{added}{line[end..]}"
 }
 
-fn is_skipped(line: Str) -> Bool { line.is_empty() or line.starts_with("#") }
-
-test "a damaged line is the one that's blamed" (plan: Plan, position: u8, splice: Splice) {
+// The lines of a drawing of which one is damaged, and the position of that one.
+fn damage(plan: Plan, position: u8, splice: Splice) -> (List<Text>, Int) {
   var lines = draw(plan.build()).lines().map(line => "{line}")
   index = Int(position) % lines.size
-  damaged = splice.apply(lines[index]).trim_end()
-  lines[index] = damaged
+  lines[index] = "{splice.apply(lines[index]).trim_end()}"
+  (lines, index)
+}
+
+fn is_skipped(line: Str) -> Bool { line.is_empty() or line.starts_with("#") }
+
+test "a short line or a wrong character is put down to the line that was damaged" (
+  plan: Plan,
+  position: u8,
+  splice: Splice,
+) {
+  (lines, index) = damage(plan, position, splice)
+  if is_skipped(lines[index]) { return }
+
+  // A whole top wall of another width is no mistake until the next line disagrees with it.
+  is_top_wall = index == 0 and lines[0] == ` / \`.repeat(lines[0].size / 4)
   _ = parse(lines.join("\n")) catch mistake {
-    // A whole top wall of another width is no mistake until the next line disagrees with it.
-    is_top_wall = index == 0 and damaged == ` / \`.repeat(damaged.size / 4)
-    match mistake {
-      :short_line(line) | :unexpected(line, _, _) if not is_skipped(damaged) => expect line
-        == if is_top_wall { 2 } else { index + 1 }
-      // The line is now skipped, or has become a bottom wall, or has stopped being one.
-      :short_line(line) | :unexpected(line, _, _) | :extra_line(line) | :unfinished(line) =>
-        expect line_to_blame(lines) == (line, mistake is :unfinished(_))
-      :empty | :too_large(_) => expect false
+    if mistake is :short_line(line) | :unexpected(line, _, _) {
+      expect line == if is_top_wall { 2 } else { index + 1 }
     }
 
     return
@@ -130,7 +136,7 @@ test "one changed character is accepted just where it names another barrier" {
   }
 }
 
-test "a map that's empty, unfinished or too large is told what a map needs" {
+test "a map that's empty, unfinished or too large gets a message that says which" {
   expect error_in("") == "a map needs a row of cells, and a line of edges above and below each row"
   last = each(1..=4)
   expect error_in(sample.lines()[..last].join("\n") + "\n\n# The end")
@@ -165,6 +171,32 @@ test "any wrong character in the bottom wall gets its column" {
       expect error_in(damaged.join("\n")).starts_with("line {last + 1}, column {at + 1}: ")
     }
   }
+}
+
+// A line below a row that fits neither as the bottom wall nor as a line between two rows gets the
+// complaint of the one that it was likelier meant to be.
+test "a wrong line below a row is taken for the bottom wall if it's a whole one, or ends the map" {
+  top = draw(Board(2, 3)).lines()[..4].join("\n")
+  as_bottom = "line 5, column 2: expected a space"
+  as_between = "line 5, column 2: expected / for the wall around the map"
+  row = "\n| .   . |"
+  expect error_in("{top}\n \\ / \\ /{each("", row)}") == as_bottom
+  expect error_in("{top}\n \\ / \\ x") == as_bottom
+  expect error_in("{top}\n \\ / \\ x{row}") == as_between
+  expect error_in("{top}\n \\       /") == as_bottom
+  expect error_in("{top}\n \\       /{row}") == as_between
+}
+
+test "a wrong last line is taken for one between rows if it has their width, and the rim goes on" {
+  lines = draw(Board(2, 3)).lines()
+  (kept, last, place) = each(
+    (2, ` \ x     \`, "3, column 4: expected / for a wall"),
+    (2, ` \ x     x`, "3, column 4: expected / for the wall around"),
+    (2, ` \ x    \`, "3, column 4: expected / for the wall around"),
+    (4, ` / x     /`, "5, column 4: expected \\ for a wall"),
+    (4, ` / x    /`, "5, column 2: expected a space"),
+  )
+  expect error_in("{lines[..kept].join("\n")}\n{last}").starts_with("line {place}")
 }
 
 test "a wall from rim to rim ends the map only if the rim ends with it" {
@@ -234,6 +266,26 @@ fn line_to_blame(rows: [Text]) -> (Int?, Bool) {
   if is_whole { (none, false) } else { (last, count > 0) }
 }
 
+// What `parse` says, in the same form.
+fn blamed_by_parse(rows: [Text]) -> (Int?, Bool) {
+  message = error_in(rows.join("\n"))
+  named = message.strip_prefix("line ")?.split_in(ascii_set(",:"))[0].to_int()
+  (named, message.contains("unfinished"))
+}
+
+test "one damaged line gets the blame that the model gives" (
+  plan: Plan,
+  position: u8,
+  splice: Splice,
+) {
+  (lines, _) = damage(plan, position, splice)
+  expect blamed_by_parse(lines) == line_to_blame(lines)
+  _ = parse(lines.join("\n")) catch mistake {
+    expect mistake is not :empty | :too_large(_)
+    return
+  }
+}
+
 type Slip =
   | drop(at: u8)
   | repeat(at: u8, to: u8)
@@ -257,33 +309,5 @@ test "the first line that no map could go on with is named" (plan: Plan, slips: 
     }
   }
 
-  message = error_in(rows.join("\n"))
-  named = message.strip_prefix("line ")?.split_in(ascii_set(",:"))[0].to_int()
-  expect (named, message.contains("unfinished")) == line_to_blame(rows)
-}
-
-// A line below a row that fits neither as the bottom wall nor as a line between two rows gets the
-// complaint of the one that it was likelier meant to be.
-test "a wrong line below a row is taken for the bottom wall if it's a whole one, or ends the map" {
-  top = draw(Board(2, 3)).lines()[..4].join("\n")
-  as_bottom = "line 5, column 2: expected a space"
-  as_between = "line 5, column 2: expected / for the wall around the map"
-  row = "\n| .   . |"
-  expect error_in("{top}\n \\ / \\ /{each("", row)}") == as_bottom
-  expect error_in("{top}\n \\ / \\ x") == as_bottom
-  expect error_in("{top}\n \\ / \\ x{row}") == as_between
-  expect error_in("{top}\n \\       /") == as_bottom
-  expect error_in("{top}\n \\       /{row}") == as_between
-}
-
-test "a wrong last line is taken for one between rows if it has their width, and the rim goes on" {
-  lines = draw(Board(2, 3)).lines()
-  (kept, last, place) = each(
-    (2, ` \ x     \`, "3, column 4: expected / for a wall"),
-    (2, ` \ x     x`, "3, column 4: expected / for the wall around"),
-    (2, ` \ x    \`, "3, column 4: expected / for the wall around"),
-    (4, ` / x     /`, "5, column 4: expected \\ for a wall"),
-    (4, ` / x    /`, "5, column 2: expected a space"),
-  )
-  expect error_in("{lines[..kept].join("\n")}\n{last}").starts_with("line {place}")
+  expect blamed_by_parse(rows) == line_to_blame(rows)
 }

@@ -150,7 +150,7 @@ fn staircase() -> List<Cell> {
 }
 
 // This runs out of time if each call so much as visits each cell of the map.
-test "cells that are sealed off add no work, whatever the room, the range or the call" {
+test "with no range or a long one, sealed cells add no work, whatever the room or the call" {
   room = each([Cell(500, 500)], staircase())
   (barrier, range) = each<(board.Barrier, Range?)>((:wall, none), (:closed_door, 2000))
   var map = Board(1000, 1000)
