@@ -4,7 +4,7 @@ pub module
 import ./board { Board, Problem }
 import ./hex { Cell, Edge, Side }
 import ./hexsight { Cover, Range, can_see, shelter }
-import ./src/region { Run, covers, holds, region_of }
+import ./src/region { Run, can_be_shared, covers, holds, move_region }
 import ./src/rules {
   all_on, are_in_contact, are_in_order, comes_before, describes, enemies_in_sight, is_nearest,
   known_barrier, members_of, occupant_at, occupant_of, sees, team_sees,
@@ -86,42 +86,8 @@ pub fn seen_by(map: Board, units: [Unit], team: Str, range: Range? = none) -> Ma
   claim terminates
 
   check_cells(map, units)
-  var seen = Map<Cell, Occupant>(), region = List<Run>()
-  for at, unit in units {
-    invariant every cell: Cell {
-      seen.get(cell)
-        == if team_sees(map, units[..at], team, cell, range) { Occupant.nobody } else { none }
-    }
-
-    invariant every cell: Cell {
-      if range is none and holds(region, cell) { covers(region, map, cell, range) }
-    }
-
-    if unit.team != team { continue }
-
-    // With no range, all who stand in a region have that same one.
-    if range is not none or not region.any(run => run.has(unit.cell)) {
-      region = region_of(map, unit.cell, range)
-    }
-
-    look_around(edit seen, map, unit.cell, region, range)
-  }
-
-  for at, unit in units {
-    invariant every cell: Cell {
-      seen.get(cell)
-        == if team_sees(map, units, team, cell, range) {
-          occupant_at(units[..at], team, cell)
-        } else {
-          none
-        }
-    }
-
-    if seen.get(unit.cell) is some(:nobody | :friend) {
-      seen[unit.cell] = if unit.team == team { :friend } else { :enemy }
-    }
-  }
-
+  var seen = cells_in_sight(map, units, team, range)
+  mark_occupants(edit seen, units, team)
   seen
 }
 
@@ -224,6 +190,32 @@ fn copy_edges(edit known: Board, map: Board, cell: Cell) {
   }
 }
 
+// The cells that some unit of the team sees, with nobody in them yet.
+fn cells_in_sight(map: Board, units: [Unit], team: Str, range: Range?) -> Map<Cell, Occupant>
+    fails Problem {
+  proved require all_on(map, units)
+
+  claim succeeds and every cell: Cell {
+    result.get(cell)
+      == if team_sees(map, units, team, cell, range) { Occupant.nobody } else { none }
+  }
+
+  var seen = Map<Cell, Occupant>(), region = List<Run>()
+  for at, unit in units {
+    invariant can_be_shared(region, map, range)
+    invariant every cell: Cell {
+      seen.get(cell)
+        == if team_sees(map, units[..at], team, cell, range) { Occupant.nobody } else { none }
+    }
+
+    if unit.team != team { continue }
+    move_region(edit region, map, unit.cell, range)
+    look_around(edit seen, map, unit.cell, region, range)
+  }
+
+  seen
+}
+
 // Adds the cells that the viewer sees. This is quicker than a view, as it works out no cover, and
 // follows no line to a cell that's seen already.
 fn look_around(
@@ -261,6 +253,26 @@ fn look_around(
 
       target = Cell(column, run.row)
       if not seen.has(target) and can_see(map, viewer, target, range) { seen[target] = :nobody }
+    }
+  }
+}
+
+// Says who stands in each of the cells that are seen.
+fn mark_occupants(edit seen: Map<Cell, Occupant>, units: [Unit], team: Str) {
+  proved require every cell: Cell { seen.get(cell) is none | some(:nobody) }
+
+  claim every cell: Cell {
+    seen.get(cell) == if (old seen).has(cell) { occupant_at(units, team, cell) } else { none }
+  }
+
+  for at, unit in units {
+    invariant every cell: Cell {
+      seen.get(cell)
+        == if (old seen).has(cell) { occupant_at(units[..at], team, cell) } else { none }
+    }
+
+    if seen.get(unit.cell) is some(:nobody | :friend) {
+      seen[unit.cell] = if unit.team == team { :friend } else { :enemy }
     }
   }
 }

@@ -1,5 +1,7 @@
-// The cells that are worth following a line to: those of a viewer's window that walls and closed
-// doors don't seal off from it.
+// The cells that are worth following a line to, which include all that a viewer sees. With no
+// range, they're those that walls and closed doors don't seal off from it. With a range, they're
+// those of its window, and the sealed ones are left out only where that's quicker than looking at
+// them.
 //
 // They're found by a flood fill. It keeps runs of cells, since a set of single cells would cost
 // more on open ground than a team takes to look at them.
@@ -37,11 +39,7 @@ pub fn region_of(map: Board, viewer: Cell, range: Range?) -> List<Run> {
   proved require map.has(viewer)
 
   claim covers(result, map, viewer, range)
-  claim if range is none {
-    every cell: Cell {
-      if holds(result, cell) { covers(result, map, cell, range) }
-    }
-  }
+  claim can_be_shared(result, map, range)
 
   // No time is spent on a cell that's sealed off from the viewer.
   claim if range is none {
@@ -65,6 +63,19 @@ pub fn region_of(map: Board, viewer: Cell, range: Range?) -> List<Run> {
   }
 
   runs
+}
+
+// Replaces one viewer's region with another's. With no range, a region is a whole room, so it's
+// kept if the new viewer stands in it.
+pub fn move_region(edit region: List<Run>, map: Board, viewer: Cell, range: Range?) {
+  proved require map.has(viewer) and can_be_shared(region, map, range)
+
+  claim covers(region, map, viewer, range) and can_be_shared(region, map, range)
+  claim never panics
+  claim terminates
+
+  if range is none and region.any(run => run.has(viewer)) { return }
+  region = region_of(map, viewer, range)
 }
 
 fn rows_of(window: Window) -> List<Run> {
@@ -93,7 +104,9 @@ fn fill(map: Board, window: Window, start: Cell, limit: Int?) -> Set<Run>? {
   claim never panics
   claim terminates
 
+  // Even the first run would be too many. Short ranges end here, so they don't pay for finding it.
   if limit == 0 { return none }
+
   var found = Set<Run>(), done = 0
   found.add(run_at(map, window, start))
   while done < found.size {

@@ -19,6 +19,13 @@ pub spec fn covers(runs: [Run], map: Board, viewer: Cell, range: Range?) -> Bool
   }
 }
 
+// With no range, the runs hold all that's seen from any of their cells.
+pub spec fn can_be_shared(runs: [Run], map: Board, range: Range?) -> Bool {
+  every cell: Cell {
+    if range is none and holds(runs, cell) { covers(runs, map, cell, range) }
+  }
+}
+
 spec fn lies_in(run: Run, window: Window) -> Bool {
   window.top <= run.row < window.bottom and window.left <= run.left < run.right <= window.right
 }
