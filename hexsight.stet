@@ -9,7 +9,7 @@ pub module
 import ./board { Board, Problem }
 import ./hex { Cell }
 import ./src/ray { Lane, Ray }
-import ./src/region { holds, region_of }
+import ./src/region { cells_in, region_of }
 import ./src/rules {
   blocked_nearby, blocked_within, cover_of, is_open, is_open_nearby, sees, shelter_of, sight_of,
 }
@@ -92,20 +92,19 @@ pub fn view(map: Board, viewer: Cell, range: Range? = none) -> Map<Cell, Cover> 
   if not map.has(viewer) { fail Problem.off_map(viewer) }
   region = region_of(map, viewer, range)
   var seen = Map<Cell, Cover>()
-  for at, run in region {
-    for column in run.left..run.right {
-      invariant every cell: Cell {
-        seen.get(cell)
-          == if holds(region[..at], cell) or (run.has(cell) and cell.column < column) {
-            cover_of(map, viewer, cell, range)
-          } else {
-            none
-          }
-      }
-
-      target = Cell(column, run.row)
-      if look(map, viewer, target, range) is :visible(cover) { seen[target] = cover }
+  for target in cells_in(region) {
+    invariant every cell: Cell {
+      if _rest.will_visit(cell) { map.has(cell) }
     }
+
+    invariant every cell: Cell {
+      seen.get(cell) == cover_of(map, viewer, cell, range)
+        or (_rest.will_visit(cell) and not seen.has(cell))
+    }
+
+    decreases _rest.steps_left()
+
+    if look(map, viewer, target, range) is :visible(cover) { seen[target] = cover }
   }
 
   seen

@@ -4,7 +4,7 @@ pub module
 import ./board { Board, Problem }
 import ./hex { Cell, Edge, Side }
 import ./hexsight { Cover, Range, can_see, shelter }
-import ./src/region { Run, can_be_shared, covers, holds, move_region }
+import ./src/region { Run, can_be_shared, cells_in, covers, move_region }
 import ./src/rules {
   all_on, are_in_contact, are_in_order, comes_before, describes, enemies_in_sight, is_nearest,
   known_barrier, members_of, occupant_at, occupant_of, sees, team_sees,
@@ -237,23 +237,22 @@ fn look_around(
       }
   }
 
-  for at, run in region {
-    for column in run.left..run.right {
-      invariant every cell: Cell {
-        seen.get(cell)
-          == if (holds(region[..at], cell) or (run.has(cell) and cell.column < column))
-              and not (old seen).has(cell)
-              and map.has(cell)
-              and sees(map, viewer, cell, range) {
-                Occupant.nobody
-              } else {
-                (old seen).get(cell)
-              }
-      }
-
-      target = Cell(column, run.row)
-      if not seen.has(target) and can_see(map, viewer, target, range) { seen[target] = :nobody }
+  for target in cells_in(region) {
+    invariant every cell: Cell {
+      if _rest.will_visit(cell) { map.has(cell) }
     }
+
+    invariant every cell: Cell {
+      if not (old seen).has(cell) and map.has(cell) and sees(map, viewer, cell, range) {
+        seen.get(cell) == Occupant.nobody or (_rest.will_visit(cell) and not seen.has(cell))
+      } else {
+        seen.get(cell) == (old seen).get(cell)
+      }
+    }
+
+    decreases _rest.steps_left()
+
+    if not seen.has(target) and can_see(map, viewer, target, range) { seen[target] = :nobody }
   }
 }
 
