@@ -8,11 +8,9 @@ pub module
 
 import ./board { Board, Problem }
 import ./hex { Cell }
-import ./src/ray { Lane, Ray }
+import ./src/ray { Lane, Ray, Scope }
 import ./src/region { cells_in, region_of }
-import ./src/rules {
-  blocked_nearby, blocked_within, cover_of, is_open, is_open_nearby, sees, shelter_of, sight_of,
-}
+import ./src/rules { blocked_within, cover_of, is_open, sees, shelter_of, sight_of }
 
 pub type Cover = exposed | light | medium | heavy
 pub type Sight = hidden | visible(Cover)
@@ -30,7 +28,7 @@ pub fn can_see(map: Board, viewer: Cell, target: Cell, range: Range? = none) -> 
   if not map.has(viewer) { fail Problem.off_map(viewer) }
   if not map.has(target) { fail Problem.off_map(target) }
   if range is some(limit) and viewer.distance(target) > limit { return false }
-  is_clear(map, viewer, target, 0)
+  is_clear(map, viewer, target, 0, :anywhere)
 }
 
 // Says whether the target is visible, and if so how much cover it has. Fails if either cell is off
@@ -42,17 +40,7 @@ pub fn look(map: Board, viewer: Cell, target: Cell, range: Range? = none) -> Sig
   claim terminates
 
   if not can_see(map, viewer, target, range) { return :hidden }
-
-  // Three lanes flank the center on each side. Together they span a figure half as wide as a cell.
-  var blocked = 0
-  for distance in 1..4 {
-    invariant blocked == blocked_within(map, viewer, target, distance - 1)
-
-    if not is_clear(map, viewer, target, -distance) { blocked += 1 }
-    if not is_clear(map, viewer, target, distance) { blocked += 1 }
-  }
-
-  :visible(grade(blocked))
+  :visible(grade(blocked_flanks(map, viewer, target, :anywhere)))
 }
 
 // The cover that the target would have from the viewer if only the walls and closed doors on its
@@ -67,15 +55,9 @@ pub fn shelter(map: Board, viewer: Cell, target: Cell, range: Range? = none) -> 
 
   if not can_see(map, viewer, target, range) { return none }
 
-  var blocked = 0
-  for distance in 1..4 {
-    invariant blocked == blocked_nearby(map, target, viewer, distance - 1)
-
-    if not is_clear_nearby(map, target, viewer, -distance) { blocked += 1 }
-    if not is_clear_nearby(map, target, viewer, distance) { blocked += 1 }
-  }
-
-  grade(blocked)
+  // The walls that are nearby are those around a ray's first cell, so the rays start at the target.
+  // The lanes are the same from either end.
+  grade(blocked_flanks(map, from: target, to: viewer, scope: :nearby))
 }
 
 // Every cell that's visible from this one, itself included, row by row, with the cover that it has.
@@ -110,31 +92,39 @@ pub fn view(map: Board, viewer: Cell, range: Range? = none) -> Map<Cell, Cover> 
   seen
 }
 
-table grade(blocked_flanks: Int) -> Cover {
+table grade(blocked: Int) -> Cover {
   0     => :exposed
   1..=2 => :light
   3..=4 => :medium
   else  => :heavy
 }
 
-fn is_clear(map: Board, from: Cell, to: Cell, lane: Lane) -> Bool {
+// Three lanes flank the center on each side. Together they span a figure half as wide as a cell.
+inline fn blocked_flanks(map: Board, from: Cell, to: Cell, scope: Scope) -> Int {
   proved require map.has(from) and map.has(to)
 
-  claim result == is_open(map, from, to, lane)
+  claim result == blocked_within(map, from, to, 3, scope)
   claim never panics
   claim terminates
 
-  Ray { from, to, lane, lean: :left }.is_clear(map)
-    or Ray { from, to, lane, lean: :right }.is_clear(map)
+  var blocked = 0
+  for offset in 1..4 {
+    invariant blocked == blocked_within(map, from, to, offset - 1, scope)
+
+    if not is_clear(map, from, to, -offset, scope) { blocked += 1 }
+    if not is_clear(map, from, to, offset, scope) { blocked += 1 }
+  }
+
+  blocked
 }
 
-fn is_clear_nearby(map: Board, from: Cell, to: Cell, lane: Lane) -> Bool {
+inline fn is_clear(map: Board, from: Cell, to: Cell, lane: Lane, scope: Scope) -> Bool {
   proved require map.has(from) and map.has(to)
 
-  claim result == is_open_nearby(map, from, to, lane)
+  claim result == is_open(map, from, to, lane, scope)
   claim never panics
   claim terminates
 
-  Ray { from, to, lane, lean: :left }.is_clear_nearby(map)
-    or Ray { from, to, lane, lean: :right }.is_clear_nearby(map)
+  Ray { from, to, lane, lean: :left }.is_clear(map, scope)
+    or Ray { from, to, lane, lean: :right }.is_clear(map, scope)
 }

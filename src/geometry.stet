@@ -2,7 +2,7 @@
 // of walking from cell to cell. None of this runs, and its arithmetic is exact.
 import ../board { Board }
 import ../hex { Cell, Edge, Point, Side, clockwise, corner, counterclockwise, opposite, step }
-import ./ray { Ray }
+import ./ray { Ray, Scope }
 
 // A `Point` whose numbers have no limit.
 pub spec data Vector { x: Int, y: Int }
@@ -120,6 +120,14 @@ pub spec fn crosses_nothing_nearby(map: Board, ray: Ray) -> Bool {
     if map.has(edge.cell) and is_nearby(ray.from, edge) and crosses(ray, edge) {
       not is_shut(map, edge)
     }
+  }
+}
+
+// Cover counts every wall, and shelter only nearby ones.
+pub spec fn gets_through(map: Board, ray: Ray, scope: Scope) -> Bool {
+  match scope {
+    :anywhere => crosses_nothing(map, ray)
+    :nearby => crosses_nothing_nearby(map, ray)
   }
 }
 

@@ -5,7 +5,7 @@ import ./geometry {
 }
 import ../hex { Cell, Edge, Point }
 import ./ray { Lane, Ray }
-import ./rules { blocked_nearby, blocked_within, is_open, is_open_nearby }
+import ./rules { blocked_within, is_open }
 import ../hexsight { Range, Sight, can_see, look, shelter }
 
 pub proof fn both_directions_agree(map: Board, a: Cell, b: Cell, range: Range?) {
@@ -126,46 +126,47 @@ proof fn rays_run_both_ways(map: Board, ray: Ray) {
 }
 
 proof fn lanes_run_both_ways(map: Board, a: Cell, b: Cell, lane: Lane) {
-  claim is_open(map, a, b, lane) == is_open(map, b, a, -lane)
+  claim is_open(map, a, b, lane, :anywhere) == is_open(map, b, a, -lane, :anywhere)
 
   rays_run_both_ways(map, Ray { from: a, to: b, lane, lean: :left })
   rays_run_both_ways(map, Ray { from: a, to: b, lane, lean: :right })
 }
 
-proof fn flanks_agree(map: Board, a: Cell, b: Cell, distance: Int) {
-  require 0 <= distance <= 3
+proof fn flanks_agree(map: Board, a: Cell, b: Cell, offset: Int) {
+  require 0 <= offset <= 3
 
-  claim blocked_within(map, a, b, distance) == blocked_within(map, b, a, distance)
+  claim blocked_within(map, a, b, offset, :anywhere) == blocked_within(map, b, a, offset, :anywhere)
 
-  // The two lanes at this distance trade places.
-  lanes_run_both_ways(map, a, b, distance)
-  lanes_run_both_ways(map, a, b, -distance)
-  if distance > 0 { flanks_agree(map, a, b, distance - 1) }
+  // The two lanes at this offset trade places.
+  lanes_run_both_ways(map, a, b, offset)
+  lanes_run_both_ways(map, a, b, -offset)
+  if offset > 0 { flanks_agree(map, a, b, offset - 1) }
 }
 
 proof fn lanes_stay_blocked(before: Board, after: Board, a: Cell, b: Cell, lane: Lane) {
   require shuts_as_much(before, after)
 
-  claim if is_open(after, a, b, lane) { is_open(before, a, b, lane) }
+  claim if is_open(after, a, b, lane, :anywhere) { is_open(before, a, b, lane, :anywhere) }
 }
 
-proof fn flanks_stay_blocked(before: Board, after: Board, a: Cell, b: Cell, distance: Int) {
-  require shuts_as_much(before, after) and 0 <= distance <= 3
+proof fn flanks_stay_blocked(before: Board, after: Board, a: Cell, b: Cell, offset: Int) {
+  require shuts_as_much(before, after) and 0 <= offset <= 3
 
-  claim blocked_within(before, a, b, distance) <= blocked_within(after, a, b, distance)
+  claim blocked_within(before, a, b, offset, :anywhere)
+    <= blocked_within(after, a, b, offset, :anywhere)
 
-  lanes_stay_blocked(before, after, a, b, distance)
-  if distance > 0 { flanks_stay_blocked(before, after, a, b, distance - 1) }
+  lanes_stay_blocked(before, after, a, b, offset)
+  if offset > 0 { flanks_stay_blocked(before, after, a, b, offset - 1) }
 }
 
-proof fn nearby_flanks_agree(one: Board, other: Board, a: Cell, b: Cell, distance: Int) {
-  require agree_around(one, other, a) and 0 <= distance <= 3
+proof fn nearby_flanks_agree(one: Board, other: Board, a: Cell, b: Cell, offset: Int) {
+  require agree_around(one, other, a) and 0 <= offset <= 3
 
-  claim blocked_nearby(one, a, b, distance) == blocked_nearby(other, a, b, distance)
+  claim blocked_within(one, a, b, offset, :nearby) == blocked_within(other, a, b, offset, :nearby)
 
   prove every lane: Lane {
-    is_open_nearby(one, a, b, lane) == is_open_nearby(other, a, b, lane)
+    is_open(one, a, b, lane, :nearby) == is_open(other, a, b, lane, :nearby)
   }
 
-  if distance > 0 { nearby_flanks_agree(one, other, a, b, distance - 1) }
+  if offset > 0 { nearby_flanks_agree(one, other, a, b, offset - 1) }
 }

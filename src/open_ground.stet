@@ -41,7 +41,7 @@ pub proof fn distant_walls_give_no_cover(map: Board, a: Cell, b: Cell) {
 
   claim look(map, a, b) == :visible(:exposed)
 
-  prove every lane: Lane { is_open(map, a, b, lane) } by {
+  prove every lane: Lane { is_open(map, a, b, lane, :anywhere) } by {
     crosses_open_ground(map, Ray { from: a, to: b, lane, lean: :left }, 1)
   }
 }
@@ -64,7 +64,7 @@ pub proof fn a_cell_sees_itself(map: Board, cell: Cell) {
   claim look(map, cell, cell) == :visible(:exposed)
   claim view(map, cell).get(cell) == :exposed
 
-  prove every lane: Lane { is_open(map, cell, cell, lane) }
+  prove every lane: Lane { is_open(map, cell, cell, lane, :anywhere) }
 }
 
 // Only the edge between two neighbors matters, whatever stands around them.
@@ -76,7 +76,7 @@ pub proof fn neighbors_see_each_other(map: Board, cell: Cell, side: Side) {
 
   next = cell.neighbor(side)
   prove every lane: Lane {
-    is_open(map, cell, next, lane) == not is_shut(map, Edge { cell, side })
+    is_open(map, cell, next, lane, :anywhere) == not is_shut(map, Edge { cell, side })
       or (lane != 0 and is_shut(map, Edge { cell, side }))
   } by {
     one_step(

@@ -6,8 +6,8 @@ part proofs/walk
 
 import ../board { Board }
 import ./geometry {
-  Vector, across, along, course, crosses, crosses_nothing, crosses_nothing_nearby, is_nearby,
-  is_right_of, open_edges_join, progress, reach, share_every_room, steps_between, way,
+  Vector, across, along, course, crosses, crosses_nothing, crosses_nothing_nearby, gets_through,
+  is_nearby, is_right_of, open_edges_join, progress, reach, share_every_room, steps_between, way,
 }
 import ../hex { Cell, Edge, Point, Side, clockwise, corner, counterclockwise, opposite, step }
 
@@ -19,12 +19,17 @@ pub type Lean = left | right
 
 pub data Ray { from: Cell, to: Cell, lane: Lane, lean: Lean }
 
-// Does the ray get from its first cell to its last without crossing a wall or a closed door?
-pub fn Ray.is_clear(self, map: Board) -> Bool {
+// Which walls and closed doors count: all of them, or only those on the ray's first cell and the
+// six around it.
+pub type Scope = anywhere | nearby
+
+// Does the ray get from its first cell to its last without crossing a wall or a closed door that
+// counts? This and its callers are inlined, so that the walk doesn't test the scope at each step.
+pub inline fn Ray.is_clear(self, map: Board, scope: Scope) -> Bool {
   require map.has(@from) and map.has(@to)
 
-  claim result == crosses_nothing(map, self)
-  claim if result { share_every_room(map, @from, @to) }
+  claim result == gets_through(map, self, scope)
+  claim if result and scope is :anywhere { share_every_room(map, @from, @to) }
   claim never panics
   claim terminates
 
@@ -38,6 +43,12 @@ pub fn Ray.is_clear(self, map: Board) -> Bool {
     invariant share_every_room(map, @from, cell)
     decreases progress(self, @to) - progress(self, cell)
 
+    // A ray that has left the nearby cells never comes back to them.
+    if scope is :nearby and @from.distance(cell) > 1 {
+      proof gets_away(map, self, cell)
+      return true
+    }
+
     side = @exit(cell, ahead)
     spec next = cell.neighbor(side)
     proof steps_on(self, cell, side, next)
@@ -47,34 +58,6 @@ pub fn Ray.is_clear(self, map: Board) -> Bool {
     cell = cell.neighbor(side)
   }
 
-  true
-}
-
-// As `is_clear`, but only the edges of the ray's first cell and of the six around it count. A ray
-// that has left those cells never comes back to them, so the walk can stop there.
-pub fn Ray.is_clear_nearby(self, map: Board) -> Bool {
-  require map.has(@from) and map.has(@to)
-
-  claim result == crosses_nothing_nearby(map, self)
-  claim never panics
-  claim terminates
-
-  ahead = heading(@direction())
-  var cell = @from
-  proof sets_out(map, self)
-  while cell != @to and @from.distance(cell) <= 1 {
-    invariant reaches(map, self, cell)
-    decreases progress(self, @to) - progress(self, cell)
-
-    side = @exit(cell, ahead)
-    spec next = cell.neighbor(side)
-    proof steps_on(self, cell, side, next)
-    if map.barrier(cell.edge(side)).blocks_sight { return false }
-    proof stays_clear(map, self, cell, side, next)
-    cell = cell.neighbor(side)
-  }
-
-  proof gets_away(map, self, cell)
   true
 }
 
@@ -107,8 +90,7 @@ fn Ray.has_on_right(self, cell: Cell, point: Point) -> Bool {
   aside = rightward(@direction(), Point { x, y })
   width = half_width(@direction())
   prove width == reach(course(self))
-  gap = 6 * aside - @lane * width
-  if @lean is :left { gap >= 0 } else { gap > 0 }
+  if @lean is :left { 6 * aside >= @lane * width } else { 6 * aside > @lane * width }
 }
 
 fn Ray.direction(self) -> Point {

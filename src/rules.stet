@@ -1,27 +1,27 @@
 // What the answers have to be, in the words of README.md. None of this runs.
 import ../board { Barrier, Board }
-import ./geometry { crosses_nothing, crosses_nothing_nearby, steps_between }
+import ./geometry { gets_through, steps_between }
 import ../hex { Cell, Edge }
-import ./ray { Lane, Ray }
+import ./ray { Lane, Ray, Scope }
 import ../hexsight { Cover, Range, Sight }
 import ../skirmish { Contact, Occupant, Threat, Unit }
 
 // The rule for grazing: a lane is open if a ray gets through a hair to one side of it or the other.
-pub spec fn is_open(map: Board, from: Cell, to: Cell, lane: Lane) -> Bool {
-  crosses_nothing(map, Ray { from, to, lane, lean: :left })
-    or crosses_nothing(map, Ray { from, to, lane, lean: :right })
+pub spec fn is_open(map: Board, from: Cell, to: Cell, lane: Lane, scope: Scope) -> Bool {
+  gets_through(map, Ray { from, to, lane, lean: :left }, scope)
+    or gets_through(map, Ray { from, to, lane, lean: :right }, scope)
 }
 
-// How many of the lanes that are at most this far from the center one are blocked.
-pub spec fn blocked_within(map: Board, from: Cell, to: Cell, distance: Int) -> Int {
-  require 0 <= distance <= 3
+// How many of the lanes that are at most `offset` from the center one are blocked.
+pub spec fn blocked_within(map: Board, from: Cell, to: Cell, offset: Int, scope: Scope) -> Int {
+  require 0 <= offset <= 3
 
-  claim 0 <= result <= 2 * distance
+  claim 0 <= result <= 2 * offset
 
-  if distance == 0 { return 0 }
-  on_left = if is_open(map, from, to, -distance) { 0 } else { 1 }
-  on_right = if is_open(map, from, to, distance) { 0 } else { 1 }
-  on_left + on_right + blocked_within(map, from, to, distance - 1)
+  if offset == 0 { return 0 }
+  on_left = if is_open(map, from, to, -offset, scope) { 0 } else { 1 }
+  on_right = if is_open(map, from, to, offset, scope) { 0 } else { 1 }
+  on_left + on_right + blocked_within(map, from, to, offset - 1, scope)
 }
 
 pub spec fn is_in_range(viewer: Cell, target: Cell, range: Range?) -> Bool {
@@ -30,13 +30,13 @@ pub spec fn is_in_range(viewer: Cell, target: Cell, range: Range?) -> Bool {
 
 // What `can_see` has to answer.
 pub spec fn sees(map: Board, viewer: Cell, target: Cell, range: Range?) -> Bool {
-  is_in_range(viewer, target, range) and is_open(map, viewer, target, 0)
+  is_in_range(viewer, target, range) and is_open(map, viewer, target, 0, :anywhere)
 }
 
 // What `look` has to answer.
 pub spec fn sight_of(map: Board, viewer: Cell, target: Cell, range: Range?) -> Sight {
   if not sees(map, viewer, target, range) { return :hidden }
-  :visible(grade_of(blocked_within(map, viewer, target, 3)))
+  :visible(grade_of(blocked_within(map, viewer, target, 3, :anywhere)))
 }
 
 pub spec fn grade_of(blocked: Int) -> Cover {
@@ -53,28 +53,11 @@ pub spec fn cover_of(map: Board, viewer: Cell, cell: Cell, range: Range?) -> Cov
   if map.has(cell) and sight_of(map, viewer, cell, range) is :visible(cover) { cover } else { none }
 }
 
-// As `is_open`, if only the walls and doors that are near `from` counted.
-pub spec fn is_open_nearby(map: Board, from: Cell, to: Cell, lane: Lane) -> Bool {
-  crosses_nothing_nearby(map, Ray { from, to, lane, lean: :left })
-    or crosses_nothing_nearby(map, Ray { from, to, lane, lean: :right })
-}
-
-// As `blocked_within`, if only the walls and doors that are near `from` counted.
-pub spec fn blocked_nearby(map: Board, from: Cell, to: Cell, distance: Int) -> Int {
-  require 0 <= distance <= 3
-
-  claim 0 <= result <= 2 * distance
-
-  if distance == 0 { return 0 }
-  on_left = if is_open_nearby(map, from, to, -distance) { 0 } else { 1 }
-  on_right = if is_open_nearby(map, from, to, distance) { 0 } else { 1 }
-  on_left + on_right + blocked_nearby(map, from, to, distance - 1)
-}
-
-// What `shelter` has to answer.
+// What `shelter` has to answer. The rays start at the target, since it's the walls near that which
+// count.
 pub spec fn shelter_of(map: Board, viewer: Cell, target: Cell, range: Range?) -> Cover? {
   if not sees(map, viewer, target, range) { return none }
-  grade_of(blocked_nearby(map, target, viewer, 3))
+  grade_of(blocked_within(map, target, viewer, 3, :nearby))
 }
 
 pub spec fn all_on(map: Board, units: [Unit]) -> Bool {

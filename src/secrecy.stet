@@ -76,8 +76,8 @@ pub proof fn sealed_rooms_leave_no_trace(
   prove every a: Cell {
     every b: Cell {
       if one.has(a) and one.has(b) and not room.has(a) {
-        is_open(one, a, b, 0) == is_open(other, a, b, 0)
-          and not (room.has(b) and is_open(one, a, b, 0))
+        is_open(one, a, b, 0, :anywhere) == is_open(other, a, b, 0, :anywhere)
+          and not (room.has(b) and is_open(one, a, b, 0, :anywhere))
       }
     }
   } by {
@@ -179,8 +179,8 @@ proof fn lines_keep_out(one: Board, other: Board, room: Set<Cell>, a: Cell, b: C
   require is_sealed(one, room) and agree_outside(one, other, room)
   require one.has(a) and not room.has(a)
 
-  claim is_open(one, a, b, 0) == is_open(other, a, b, 0)
-  claim not (room.has(b) and is_open(one, a, b, 0))
+  claim is_open(one, a, b, 0, :anywhere) == is_open(other, a, b, 0, :anywhere)
+  claim not (room.has(b) and is_open(one, a, b, 0, :anywhere))
 
   rays_keep_out(one, other, room, Ray { from: a, to: b, lane: 0, lean: :left })
   rays_keep_out(one, other, room, Ray { from: a, to: b, lane: 0, lean: :right })

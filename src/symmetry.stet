@@ -4,13 +4,13 @@ part proofs/turning
 
 import ../board { Board }
 import ./geometry {
-  Vector, across, along, course, crosses, crosses_nothing, crosses_nothing_nearby, is_nearby,
-  is_right_of, is_shut, progress, reach, steps_between, steps_over, way,
+  Vector, across, along, course, crosses, gets_through, is_right_of, is_shut, progress, reach,
+  steps_between, steps_over, way,
 }
 import ../hex { Cell, Edge, Point, Side, clockwise, corner, counterclockwise, opposite, step }
 import ./laws { both_directions_agree }
-import ./ray { Lane, Ray, arrives, gets_away, goes_on, reaches, sets_out, way_out }
-import ./rules { blocked_nearby, blocked_within, is_open, is_open_nearby }
+import ./ray { Lane, Ray, Scope, arrives, gets_away, goes_on, reaches, sets_out, way_out }
+import ./rules { blocked_within, is_open }
 import ../hexsight { Range, can_see, look, shelter }
 
 // One of the twelve ways to lay a hexagon on itself. `east` is where its east side ends up.
@@ -88,8 +88,9 @@ pub proof fn turning_changes_no_answer(
   keeps_steps(symmetry, way(a, b), way(new_a, new_b))
   both_directions_agree(one, a, b, range)
   both_directions_agree(other, new_a, new_b, range)
-  lanes_turn(one, a, b, other, new_a, new_b, symmetry, 0)
-  flanks_turn(one, a, b, other, new_a, new_b, symmetry, 3)
+  lanes_turn(one, a, b, other, new_a, new_b, symmetry, 0, :anywhere)
+  flanks_turn(one, a, b, other, new_a, new_b, symmetry, 3, :anywhere)
+  flanks_turn(one, a, b, other, new_a, new_b, symmetry, 3, :nearby)
 }
 
 // `carries` is what it's meant to be, so the law above applies to every turned or mirrored map: it

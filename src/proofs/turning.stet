@@ -104,11 +104,6 @@ proof fn keeps_crossings(symmetry: Symmetry, ray: Ray, edge: Edge, image: Ray, n
   keeps_measures(symmetry, d, new_d, vector(step(edge.side)), vector(step(new_edge.side)))
 }
 
-// Cover counts every wall, and shelter only nearby ones. The same walk serves for both.
-spec fn gets_through(map: Board, ray: Ray, is_local: Bool) -> Bool {
-  if is_local { crosses_nothing_nearby(map, ray) } else { crosses_nothing(map, ray) }
-}
-
 // The image has come as far as `new_cell`, which lies on `cell`. Its next edge is the image of one
 // that the clear ray crosses, so that's open too, and both next cells are on their maps.
 proof fn follows(
@@ -119,19 +114,19 @@ proof fn follows(
   other: Board,
   image: Ray,
   new_cell: Cell,
-  is_local: Bool,
+  scope: Scope,
 ) {
   require coincide(one, ray.from, other, image.from, symmetry) and carries_ray(symmetry, ray, image)
-  require gets_through(one, ray, is_local) and one.has(cell) and reaches(other, image, new_cell)
+  require gets_through(one, ray, scope) and one.has(cell) and reaches(other, image, new_cell)
   require carries(symmetry, way(ray.from, cell), way(image.from, new_cell))
 
-  claim gets_through(other, image, is_local)
+  claim gets_through(other, image, scope)
   decreases progress(image, image.to) - progress(image, new_cell)
 
   keeps_steps(symmetry, way(ray.from, cell), way(image.from, new_cell))
   if new_cell == image.to {
     arrives(other, image)
-  } else if is_local and steps_between(image.from, new_cell) > 1 {
+  } else if scope is :nearby and steps_between(image.from, new_cell) > 1 {
     gets_away(other, image, new_cell)
   } else {
     new_side = way_out(image, new_cell)
@@ -156,7 +151,7 @@ proof fn follows(
       other,
       image,
       new_cell.neighbor(new_side),
-      is_local,
+      scope,
     )
   }
 }
@@ -167,22 +162,22 @@ proof fn rays_turn(
   ray: Ray,
   other: Board,
   image: Ray,
-  is_local: Bool,
+  scope: Scope,
 ) {
   require one.has(ray.from) and other.has(image.from)
   require coincide(one, ray.from, other, image.from, symmetry) and carries_ray(symmetry, ray, image)
 
-  claim gets_through(one, ray, is_local) == gets_through(other, image, is_local)
+  claim gets_through(one, ray, scope) == gets_through(other, image, scope)
 
-  if gets_through(one, ray, is_local) {
+  if gets_through(one, ray, scope) {
     sets_out(other, image)
-    follows(symmetry, one, ray, ray.from, other, image, image.from, is_local)
-  } else if gets_through(other, image, is_local) {
+    follows(symmetry, one, ray, ray.from, other, image, image.from, scope)
+  } else if gets_through(other, image, scope) {
     inverse_carries_back(symmetry, course(ray), course(image))
 
     // The same walk, with the two maps in each other's places.
     sets_out(one, ray)
-    follows(inverse(symmetry), other, image, image.from, one, ray, ray.from, is_local)
+    follows(inverse(symmetry), other, image, image.from, one, ray, ray.from, scope)
   }
 }
 
@@ -195,14 +190,14 @@ proof fn lanes_turn(
   new_b: Cell,
   symmetry: Symmetry,
   lane: Lane,
+  scope: Scope,
 ) {
   require one.has(a) and other.has(new_a) and coincide(one, a, other, new_a, symmetry)
   require carries(symmetry, way(a, b), way(new_a, new_b))
 
   spec new_lane = if symmetry.is_mirrored { -lane } else { lane }
 
-  claim is_open(one, a, b, lane) == is_open(other, new_a, new_b, new_lane)
-  claim is_open_nearby(one, a, b, lane) == is_open_nearby(other, new_a, new_b, new_lane)
+  claim is_open(one, a, b, lane, scope) == is_open(other, new_a, new_b, new_lane, scope)
 
   left = Ray { from: new_a, to: new_b, lane: new_lane, lean: :left }
   right = Ray { from: new_a, to: new_b, lane: new_lane, lean: :right }
@@ -210,10 +205,8 @@ proof fn lanes_turn(
   old_right = Ray { from: a, to: b, lane, lean: :right }
   new_left = if symmetry.is_mirrored { right } else { left }
   new_right = if symmetry.is_mirrored { left } else { right }
-  rays_turn(symmetry, one, old_left, other, new_left, is_local: false)
-  rays_turn(symmetry, one, old_right, other, new_right, is_local: false)
-  rays_turn(symmetry, one, old_left, other, new_left, is_local: true)
-  rays_turn(symmetry, one, old_right, other, new_right, is_local: true)
+  rays_turn(symmetry, one, old_left, other, new_left, scope)
+  rays_turn(symmetry, one, old_right, other, new_right, scope)
 }
 
 proof fn flanks_turn(
@@ -224,18 +217,19 @@ proof fn flanks_turn(
   new_a: Cell,
   new_b: Cell,
   symmetry: Symmetry,
-  distance: Int,
+  offset: Int,
+  scope: Scope,
 ) {
   require one.has(a) and other.has(new_a) and coincide(one, a, other, new_a, symmetry)
-  require carries(symmetry, way(a, b), way(new_a, new_b)) and 0 <= distance <= 3
+  require carries(symmetry, way(a, b), way(new_a, new_b)) and 0 <= offset <= 3
 
-  claim blocked_within(one, a, b, distance) == blocked_within(other, new_a, new_b, distance)
-  claim blocked_nearby(one, a, b, distance) == blocked_nearby(other, new_a, new_b, distance)
+  claim blocked_within(one, a, b, offset, scope)
+    == blocked_within(other, new_a, new_b, offset, scope)
 
-  // In a mirror, the two lanes at this distance trade places.
-  lanes_turn(one, a, b, other, new_a, new_b, symmetry, distance)
-  lanes_turn(one, a, b, other, new_a, new_b, symmetry, -distance)
-  if distance > 0 {
-    flanks_turn(one, a, b, other, new_a, new_b, symmetry, distance - 1)
+  // In a mirror, the two lanes at this offset trade places.
+  lanes_turn(one, a, b, other, new_a, new_b, symmetry, offset, scope)
+  lanes_turn(one, a, b, other, new_a, new_b, symmetry, -offset, scope)
+  if offset > 0 {
+    flanks_turn(one, a, b, other, new_a, new_b, symmetry, offset - 1, scope)
   }
 }
