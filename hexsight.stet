@@ -9,7 +9,7 @@ pub module
 import ./board { Board, Problem }
 import ./hex { Cell }
 import ./src/ray { Lane, Ray, Scope }
-import ./src/region { cells_in, region_of }
+import ./src/region { Run, covers, holds, region_of }
 import ./src/rules { blocked_within, cover_of, is_open, sees, shelter_of, sight_of }
 
 pub type Cover = exposed | light | medium | heavy
@@ -74,22 +74,55 @@ pub fn view(map: Board, viewer: Cell, range: Range? = none) -> Map<Cell, Cover> 
   if not map.has(viewer) { fail Problem.off_map(viewer) }
   region = region_of(map, viewer, range)
   var seen = Map<Cell, Cover>()
-  for target in cells_in(region) {
+  look_around(edit seen, map, viewer, region, range, target => {
     invariant every cell: Cell {
-      if _rest.will_visit(cell) { map.has(cell) }
+      if seen.has(cell) { seen.get(cell) == cover_of(map, viewer, cell, range) }
     }
 
-    invariant every cell: Cell {
-      seen.get(cell) == cover_of(map, viewer, cell, range)
-        or (_rest.will_visit(cell) and not seen.has(cell))
-    }
-
-    decreases _rest.steps_left()
-
-    if look(map, viewer, target, range) is :visible(cover) { seen[target] = cover }
-  }
+    grade(blocked_flanks(map, viewer, target, :anywhere))
+  })
 
   seen
+}
+
+// Adds the cells that the viewer sees, in the region's order, each with what `describe` says of it.
+// No line is followed to a cell that's seen already.
+internal inline fn look_around<T: Plain + Equal>(
+  edit seen: Map<Cell, T>,
+  map: Board,
+  viewer: Cell,
+  region: [Run],
+  range: Range?,
+  describe: fn(Cell) -> T,
+) fails Problem {
+  proved require map.has(viewer) and covers(region, map, viewer, range)
+
+  claim succeeds
+  claim every cell: Cell {
+    if (old seen).has(cell) {
+      seen.get(cell) == (old seen).get(cell)
+    } else {
+      seen.has(cell) == (map.has(cell) and sees(map, viewer, cell, range))
+    }
+  }
+
+  for at, run in region {
+    for column in run.left..run.right {
+      invariant every cell: Cell {
+        is_done = holds(region[..at], cell) or (run.has(cell) and cell.column < column)
+        if (old seen).has(cell) {
+          seen.get(cell) == (old seen).get(cell)
+        } else {
+          seen.has(cell) == (is_done and sees(map, viewer, cell, range))
+        }
+      }
+
+      target = Cell(column, run.row)
+      if not seen.has(target) and can_see(map, viewer, target, range) {
+        seen[target] = describe(target)
+      }
+    }
+  }
 }
 
 table grade(blocked: Int) -> Cover {

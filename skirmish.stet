@@ -3,8 +3,8 @@ pub module
 
 import ./board { Board, Problem }
 import ./hex { Cell, Edge, Side }
-import ./hexsight { Cover, Range, can_see, shelter }
-import ./src/region { Run, can_be_shared, cells_in, covers, move_region }
+import ./hexsight { Cover, Range, look_around, shelter }
+import ./src/region { Run, can_be_shared, move_region }
 import ./src/rules {
   all_on, are_in_contact, are_in_order, comes_before, describes, enemies_in_sight, is_nearest,
   known_barrier, members_of, occupant_at, occupant_of, sees, team_sees,
@@ -190,7 +190,8 @@ fn copy_edges(edit known: Board, map: Board, cell: Cell) {
   }
 }
 
-// The cells that some unit of the team sees, with nobody in them yet.
+// The cells that some unit of the team sees, with nobody in them yet. This is quicker than a view
+// for each unit, as it works out no cover.
 fn cells_in_sight(map: Board, units: [Unit], team: Str, range: Range?) -> Map<Cell, Occupant>
     fails Problem {
   proved require all_on(map, units)
@@ -210,50 +211,14 @@ fn cells_in_sight(map: Board, units: [Unit], team: Str, range: Range?) -> Map<Ce
 
     if unit.team != team { continue }
     move_region(edit region, map, unit.cell, range)
-    look_around(edit seen, map, unit.cell, region, range)
+    look_around(edit seen, map, unit.cell, region, range, _ => {
+      invariant every cell: Cell { seen.get(cell) is none | some(:nobody) }
+
+      Occupant.nobody
+    })
   }
 
   seen
-}
-
-// Adds the cells that the viewer sees. This is quicker than a view, as it works out no cover, and
-// follows no line to a cell that's seen already.
-fn look_around(
-  edit seen: Map<Cell, Occupant>,
-  map: Board,
-  viewer: Cell,
-  region: [Run],
-  range: Range?,
-) fails Problem {
-  proved require map.has(viewer) and covers(region, map, viewer, range)
-
-  claim succeeds
-  claim every cell: Cell {
-    seen.get(cell)
-      == if not (old seen).has(cell) and map.has(cell) and sees(map, viewer, cell, range) {
-        Occupant.nobody
-      } else {
-        (old seen).get(cell)
-      }
-  }
-
-  for target in cells_in(region) {
-    invariant every cell: Cell {
-      if _rest.will_visit(cell) { map.has(cell) }
-    }
-
-    invariant every cell: Cell {
-      if not (old seen).has(cell) and map.has(cell) and sees(map, viewer, cell, range) {
-        seen.get(cell) == Occupant.nobody or (_rest.will_visit(cell) and not seen.has(cell))
-      } else {
-        seen.get(cell) == (old seen).get(cell)
-      }
-    }
-
-    decreases _rest.steps_left()
-
-    if not seen.has(target) and can_see(map, viewer, target, range) { seen[target] = :nobody }
-  }
 }
 
 // Says who stands in each of the cells that are seen.

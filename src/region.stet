@@ -24,46 +24,6 @@ pub data Run { row: Int, left: Int, right: Int }
 
 pub fn Run.has(self, cell: Cell) -> Bool { cell.row == @row and @left <= cell.column < @right }
 
-// A walk over the cells of some runs. It has yet to visit those of `run`, and then those of
-// `later`.
-pub type Cells { run: Run, later: [Run] }
-
-pub fn cells_in(runs: [Run]) -> Cells {
-  claim every cell: Cell { result.will_visit(cell) == holds(runs, cell) }
-
-  Cells { run: Run { row: 0, left: 0, right: 0 }, later: runs }
-}
-
-pub Cells is Iterator {
-  fn next(edit self) -> Cell? {
-    claim every cell: Cell {
-      (old self).will_visit(cell) == (result == cell or @will_visit(cell))
-    }
-
-    claim if result is none {
-      every cell: Cell { not @will_visit(cell) }
-    } else {
-      0 <= @steps_left() < (old self).steps_left()
-    }
-
-    claim never panics
-    claim terminates
-
-    while @run.left >= @run.right {
-      invariant every cell: Cell { (old self).will_visit(cell) == @will_visit(cell) }
-      invariant @steps_left() == (old self).steps_left()
-      decreases @later.size
-
-      @run = try @later.first()
-      @later = @later[1..]
-    }
-
-    cell = Cell(@run.left, @run.row)
-    @run.left += 1
-    cell
-  }
-}
-
 // A run is measured again from each run that opens into it, so long ones are cut into pieces.
 const longest_run = 256
 

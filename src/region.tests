@@ -2,6 +2,10 @@ import ./boards { cells_of, scatter, seal }
 import ../hexsight { can_see, view }
 import ../skirmish { Unit, seen_by }
 
+fn cells_in(runs: [Run]) -> List<Cell> {
+  runs.flat_map(run => List.filled_by(run.right - run.left, at => Cell(run.left + at, run.row)))
+}
+
 // The cells that can be walked to, found one at a time, in reading order.
 fn room_of(map: Board, start: Cell) -> List<Cell> {
   var found = Set.of([start]), waiting: List<Cell> = [start]
@@ -23,16 +27,15 @@ test "with no range, a region has each cell of the room once, in order" (
   (columns, rows) = each((12, 12), (2 * longest_run + 1, 2))
   map = scatter(columns, rows, clutter % 100, seed)
   viewer = cells_of(map)[at % (columns * rows)]
-  expect cells_in(region_of(map, viewer, none)).list() == room_of(map, viewer)
+  expect cells_in(region_of(map, viewer, none)) == room_of(map, viewer)
 }
 
 test "with a range, a plain room is filled, and a cluttered one gets the whole window" {
   var map = Board(100, 100)
   room = cells_of(map).filter(cell => 45 <= cell.row < 55)
   seal(edit map, room)
-  expect cells_in(region_of(map, Cell(50, 50), 30)).list()
-    == room.filter(cell => 20 <= cell.column <= 80)
-  expect cells_in(region_of(scatter(100, 100, 30, seed: 1), Cell(50, 50), 30)).count() == 61 * 61
+  expect cells_in(region_of(map, Cell(50, 50), 30)) == room.filter(cell => 20 <= cell.column <= 80)
+  expect cells_in(region_of(scatter(100, 100, 30, seed: 1), Cell(50, 50), 30)).size == 61 * 61
 }
 
 // The other tests' maps are too small for a fill with a range, or for a run to be cut.

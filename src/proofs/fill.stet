@@ -8,12 +8,6 @@ pub spec fn holds(runs: [Run], cell: Cell) -> Bool {
   any run in runs { run.has(cell) }
 }
 
-pub spec fn Cells.will_visit(self, cell: Cell) -> Bool { @run.has(cell) or holds(@later, cell) }
-
-pub spec fn Cells.steps_left(self) -> Int { length(@run) + @later.sum(run => length(run)) }
-
-spec fn length(run: Run) -> Int { max(run.right - run.left, 0) }
-
 // The runs are on the map, and hold all that the viewer sees.
 pub spec fn covers(runs: [Run], map: Board, viewer: Cell, range: Range?) -> Bool {
   every cell: Cell {
