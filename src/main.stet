@@ -83,10 +83,10 @@ fn load_units(file: cli.File, map: Board) -> List<Unit> {
 
 fn answer(command: Command) -> Text {
   match command {
-    :view(file, viewer, options) => report.drawing(load(file, options), viewer, options.range())
-    :list(file, viewer, options) => report.listing(load(file, options), viewer, options.range())
+    :view(file, viewer, options) => report.view(load(file, options), viewer, options.range())
+    :list(file, viewer, options) => report.list(load(file, options), viewer, options.range())
     :look(file, viewer, target, options) =>
-      report.verdict(hexsight.look(load(file, options), viewer, target, options.range()))
+      report.look(load(file, options), viewer, target, options.range())
     :contacts(file, units_file, options) => {
       map = load(file, options)
       report.contacts(map, load_units(units_file, map), options.range())

@@ -1,4 +1,4 @@
-// What the command prints.
+// What the command prints. Each public function is named for the command that it answers.
 import hexsight { Cover, Range, Sight }
 import hexsight/board { Board }
 import hexsight/hex { Cell }
@@ -8,7 +8,7 @@ import hexsight/skirmish { Nearest, Occupant, Unit }
 const view_legend = "@ viewer   . exposed   1 light, 2 medium, 3 heavy cover   blank: hidden"
 const fog_legend = "@ team   ! enemy   . seen   blank: hidden"
 
-table mark(cover: Cover?) -> Char {
+table view_mark(cover: Cover?) -> Char {
   none           => ' '
   some(:exposed) => '.'
   some(:light)   => '1'
@@ -24,10 +24,34 @@ table fog_mark(occupant: Occupant?) -> Char {
 }
 
 // The map, with a mark in each visible cell.
-pub fn drawing(map: Board, viewer: Cell, range: Range? = none) -> Text {
+pub fn view(map: Board, viewer: Cell, range: Range?) -> Text {
   seen = hexsight.view(map, viewer, range)
-  marked = picture.draw_marked(map, cell => if cell == viewer { '@' } else { mark(seen.get(cell)) })
+  marked =
+    picture.draw_marked(map, cell => if cell == viewer { '@' } else { view_mark(seen.get(cell)) })
   numbered(map, marked, view_legend)
+}
+
+// A line for each visible cell.
+pub fn list(map: Board, viewer: Cell, range: Range?) -> Text {
+  var text = ""
+  for cell, cover in hexsight.view(map, viewer, range) { text.add("{cell} {cover.name}\n") }
+  text
+}
+
+// Whether the target is visible, and with how much cover.
+pub fn look(map: Board, viewer: Cell, target: Cell, range: Range?) -> Text {
+  verdict(hexsight.look(map, viewer, target, range))
+}
+
+// A line for each pair of enemies that see each other.
+pub fn contacts(map: Board, units: [Unit], range: Range?) -> Text {
+  var text = ""
+  for contact in skirmish.contacts(map, units, range) {
+    text.add("{units[contact.first].name} {contact.first_shelter.name} ")
+    text.add("{units[contact.second].name} {contact.second_shelter.name} {contact.distance}\n")
+  }
+
+  text
 }
 
 // The map as one team's player may see it, and perhaps each unit's nearest enemy below that.
@@ -43,6 +67,14 @@ pub fn fog(
   known = skirmish.known_map(map, seen)
   numbered(known, picture.draw_marked(known, cell => fog_mark(seen.get(cell))), fog_legend)
     + nearest.map(nearest_line).join("")
+}
+
+fn verdict(answer: Sight) -> Text {
+  match answer {
+    :hidden => "hidden\n"
+    :visible(:exposed) => "visible, with no cover\n"
+    :visible(cover) => "visible, with {cover.name} cover\n"
+  }
 }
 
 fn nearest_line(nearest: Nearest) -> Text {
@@ -66,30 +98,4 @@ fn numbered(map: Board, marked: Str, legend: Str) -> Text {
   }
 
   text + "{legend}\n"
-}
-
-// A line for each visible cell.
-pub fn listing(map: Board, viewer: Cell, range: Range? = none) -> Text {
-  var text = ""
-  for cell, cover in hexsight.view(map, viewer, range) { text.add("{cell} {cover.name}\n") }
-  text
-}
-
-pub fn verdict(answer: Sight) -> Text {
-  match answer {
-    :hidden => "hidden\n"
-    :visible(:exposed) => "visible, with no cover\n"
-    :visible(cover) => "visible, with {cover.name} cover\n"
-  }
-}
-
-// A line for each pair of enemies that see each other.
-pub fn contacts(map: Board, units: [Unit], range: Range?) -> Text {
-  var text = ""
-  for contact in skirmish.contacts(map, units, range) {
-    text.add("{units[contact.first].name} {contact.first_shelter.name} ")
-    text.add("{units[contact.second].name} {contact.second_shelter.name} {contact.distance}\n")
-  }
-
-  text
 }

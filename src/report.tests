@@ -64,9 +64,9 @@ fn painted(map: Board, viewer: Cell, margin: Int) -> Text {
   sheet + "@ viewer   . exposed   1 light, 2 medium, 3 heavy cover   blank: hidden\n"
 }
 
-test "a drawing agrees with the model" (lookout: Lookout) {
+test "a view's picture agrees with the model" (lookout: Lookout) {
   (map, viewer) = lookout.build()
-  expect drawing(map, viewer) == painted(map, viewer, margin: 1)
+  expect view(map, viewer, range: none) == painted(map, viewer, margin: 1)
 }
 
 // From 0,0, this has cells with every grade of cover, and hidden ones.
@@ -78,8 +78,8 @@ fn yard() -> Board {
 }
 
 test "each grade of cover has its own mark" {
-  expect drawing(yard(), Cell(0, 0)) == painted(yard(), Cell(0, 0), margin: 1)
-  expect drawing(yard(), Cell(0, 0)).lines()[..8] == [
+  expect view(yard(), Cell(0, 0), range: none) == painted(yard(), Cell(0, 0), margin: 1)
+  expect view(yard(), Cell(0, 0), range: none).lines()[..8] == [
     `    0   1   2   3   4   5   6`,
     `   / \ / \ / \ / \ / \ / \ / \`,
     `0 | @   .   . +               |`,
@@ -102,18 +102,18 @@ test verdict {
 test "the margin is as wide as the last row's number" {
   (rows, margin) = each((10, 1), (11, 2), (100, 2), (101, 3))
   map = scatter(2, rows, clutter: 5, seed: 1)
-  expect drawing(map, Cell(1, 9)) == painted(map, Cell(1, 9), margin)
+  expect view(map, Cell(1, 9), range: none) == painted(map, Cell(1, 9), margin)
 }
 
 test "only the last three digits of a column's number are shown" {
-  header = drawing(Board(1002, 1), Cell(0, 0)).lines()[0]
+  header = view(Board(1002, 1), Cell(0, 0), range: none).lines()[0]
   expect header.starts_with("    0   1   2   3   4   5   6   7   8   9  10  11")
   expect header.ends_with(" 998 999   0   1")
   expect header.size == 1 + 4 * 1002
 }
 
-test "a listing names each grade of cover, and leaves out hidden cells" {
-  expect listing(yard(), Cell(0, 0)).lines().join("; ")
+test "a list names each grade of cover, and leaves out hidden cells" {
+  expect list(yard(), Cell(0, 0), range: none).lines().join("; ")
     == "0,0 exposed; 1,0 exposed; 2,0 exposed; 0,1 exposed; 1,1 medium; 4,1 medium; 5,1 heavy; "
       + "6,1 heavy; 0,2 medium; 1,2 exposed; 2,2 light; 3,2 medium"
 }
