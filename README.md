@@ -1,12 +1,41 @@
 # hexsight
 
-A library that works out sight, cover and shelter on a hexagonal game map with walls and doors, for
-single cells or for teams of units, and a small command that drives it. Sight and cover always agree
-in both directions, and all of its arithmetic is in whole numbers.
+hexsight settles who can see whom on a game map of hexagons with walls and doors, and how much cover
+they have. It's a library for games, with a small command for trying out a map. Sight and cover
+always agree in both directions, and rounding never decides them, since all of the arithmetic is in
+whole numbers.
 
-## The command
+## Maps and cells
 
-`stet build` writes it to tmp/main.
+A map is a rectangle of hexagons, which are called cells. Walls and doors lie on the edges between
+the cells, and a door blocks sight only while it's closed.
+
+A map file is a picture. This one has two rows of three cells:
+
+```
+# Blank lines and lines that begin with # are skipped.
+ / \ / \ / \
+| .   . | . |
+ \     + \ / \
+  | . ' .   . |
+   \ / \ / \ /
+```
+
+Each cell is a `.`. Midway between two cells there's a space, a wall (`|`, `/` or `\`, as it slants), a
+closed door (`+`) or an open one (`'`). The map's outer rim is always a wall.
+
+A cell is written as `COLUMN,ROW`, counting from `0,0` at the top left, and odd rows lie half a cell
+to the right. An edge is written as a cell and one of its sides, which are `e`, `se`, `sw`, `w`, `nw`
+and `ne`. So the wall in the top row above is both `1,0,e` and `2,0,w`.
+
+## Finding what a cell sees
+
+Run `stet build` in this folder, which writes the command to tmp/main. The examples use
+maps/tower.txt, which is a tower in a yard.
+
+`view` draws everything that's visible from one cell. It marks each visible cell with its cover,
+which says how far walls partly shield it. Here the viewer stands at `1,3`, and the tower's west door
+is opened first.
 
 ```
 $ tmp/main view maps/tower.txt 1,3 --open 6,3,w
@@ -27,8 +56,19 @@ $ tmp/main view maps/tower.txt 1,3 --open 6,3,w
 6 | .   .   .   .           2   1   .   .   1 |
    \ / \ / \ / \ / \ / \ / \ / \ / \ / \ / \ /
 @ viewer   . exposed   1 light, 2 medium, 3 heavy cover   blank: hidden
+```
+
+`look` says whether the first cell sees the second, and with how much cover.
+
+```
 $ tmp/main look maps/tower.txt 1,3 4,5
 visible, with medium cover
+```
+
+`list` prints the cells that `view` would mark, one on each line, with their cover. Here the viewer
+is shut inside the tower.
+
+```
 $ tmp/main list maps/tower.txt 7,3 --close 8,4,se
 7,2 exposed
 8,2 exposed
@@ -37,12 +77,40 @@ $ tmp/main list maps/tower.txt 7,3 --close 8,4,se
 8,3 exposed
 7,4 exposed
 8,4 exposed
+```
+
+## Finding what a team sees
+
+A unit is a piece that stands in a cell and belongs to a team. A units file, such as
+maps/tower_units.txt, has a line `NAME TEAM COLUMN,ROW` for each unit, with one or more spaces between
+the fields.
+
+```
+# Blank lines and lines that begin with # are skipped.
+ann blue 1,3
+orc red  4,5
+```
+
+Names and teams are made of ASCII letters, digits, `-` and `_`, and case matters. No two units have
+the same name. Units may share a cell, and never block sight.
+
+`contacts` prints each pair of units on different teams that see each other, in the file's order. A
+line has the name and shelter of each, and then their distance. A unit's shelter is the cover that it
+gets from the walls close to it.
+
+```
 $ tmp/main contacts maps/tower.txt maps/tower_units.txt
 ann exposed orc medium 4
 ann exposed wolf exposed 2
 orc exposed bob exposed 2
 orc exposed wolf exposed 4
 bob exposed wolf light 6
+```
+
+`fog` draws a picture to hand to one team's player. It has the cells that any of the team's units
+sees, their walls and doors, and the rim.
+
+```
 $ tmp/main fog maps/tower.txt maps/tower_units.txt blue --range 4 --close 8,4,se --nearest
     0   1   2   3   4   5   6   7   8   9  10
    / \ / \ / \ / \ / \ / \ / \ / \ / \ / \ / \
@@ -65,64 +133,35 @@ ann 1,3: wolf 2,1 2
 bob 6,6: orc 4,5 2
 ```
 
-`contacts` prints each pair of units on different teams that see each other, in the file's order:
-the name and shelter of each, and their distance. `fog` draws a picture to hand to one team's
-player. It has the cells that any of the team's units sees, their walls and doors, and the rim. A
-cell that holds both a friend and an enemy shows `!`. The picture has no other walls, so it may lack the
-very wall that hides a cell. So may `known_map`, and a game must work out sight on the real map.
+A cell that holds both a friend and an enemy shows `!`. The picture has no other walls, so it may lack
+the very wall that hides a cell.
 
-With `--nearest`, `fog` adds a line for each of the team's units, in the file's order: its name and
-cell, and then its nearest enemy's name, cell and distance. Of enemies that are equally near, the
-earliest in the file is named. Only enemies that some unit of the team sees count, so the lines give
-no hidden one away. A line such as `ann 1,3: no enemy` means that none is in sight.
+With `--nearest`, `fog` prints the same picture, and adds a line for each of the team's units, in
+the file's order. It has the unit's name and cell, and then its nearest enemy's name, cell and
+distance. Of enemies that are equally near, the earliest in the file is named. Only enemies that
+some unit of the team sees count, so the lines give no hidden one away. A line such as
+`ann 1,3: no enemy` means that none is in sight.
 
-Every command takes `--range N`, `--open` and `--close`. The last two can be repeated, and never
-change the file. Of several ranges the last counts, but any bad one is refused.
+## Options, mistakes and exit codes
+
+Every command takes these options:
+
+- `--open EDGE` and `--close EDGE` work a door before anything is looked at. They can be repeated, and
+  never change the file.
+- `--range N` hides the cells that are more than N steps away. Of several ranges the last counts, but
+  any bad one is refused.
+
+A mistake in a map is reported at the first line with which the lines so far are neither a map nor the
+start of one, and a wrong character gets its column too. If the file only stops too soon, its last
+line that isn't skipped is named, and the map is called unfinished. A file with nothing but skipped
+lines has no line to name.
+
+In both kinds of file, a line ends at LF, at CRLF or at a CR alone, in any mix, and at nothing else.
+Line numbers count the same way, so CRLF is one ending.
 
 The exit code is 0 for an answer, even "hidden" or no contacts, 1 for a mistake in the map or the
 units file, 2 for a wrong argument, a team with no unit or a file that can't be read, and 3 if
 output was lost. If the reader of a pipe goes away, as `head` does, it's 141.
-
-## Maps
-
-A cell is `COLUMN,ROW`, from `0,0` at the top left, and odd rows lie half a cell to the right. An edge
-is a cell and one of its sides, `e`, `se`, `sw`, `w`, `nw` or `ne`, so `1,0,e` and `2,0,w` are the same.
-
-A map file is a picture. This one has two rows of three cells:
-
-```
-# Blank lines and lines that begin with # are skipped.
- / \ / \ / \
-| .   . | . |
- \     + \ / \
-  | . ' .   . |
-   \ / \ / \ /
-```
-
-Each cell is a `.`. Midway between two cells there's a space, a wall (`|`, `/` or `\`, as it slants), a
-closed door (`+`) or an open one (`'`). The rim is always a wall.
-
-A mistake is reported at the first line with which the lines so far are neither a map nor the start
-of one, and a wrong character gets its column too. If the file only stops too soon, its last line
-that isn't skipped is named, and the map is called unfinished. A file with nothing but skipped lines
-has no line to name. `picture.parse` tells a game the same, in a `BadMap`.
-
-## Units
-
-A units file has a line `NAME TEAM COLUMN,ROW` for each unit, with one or more spaces between the
-fields.
-
-```
-# Blank lines and lines that begin with # are skipped.
-ann blue 1,3
-orc red  4,5
-```
-
-Names and teams are made of ASCII letters, digits, `-` and `_`, and case matters. No two units have
-the same name. Units may share a cell, and never block sight.
-
-In both kinds of file, a line ends at LF, at CRLF or at a CR alone, in any mix, and at nothing else.
-Line numbers count the same way, so CRLF is one ending.
 
 ## The rules
 
@@ -144,8 +183,13 @@ Line numbers count the same way, so CRLF is one ending.
 ## The library
 
 Add it to your project with `stet add DIR games/hexsight`, where DIR is this folder. You can then
-import the five modules at its top: hexsight.stet, skirmish.stet, board.stet, hex.stet and
-picture.stet.
+import the five modules at its top:
+
+- hexsight.stet works out sight, cover, shelter and views.
+- skirmish.stet works out which units are in contact, and what a team knows.
+- board.stet holds a map, with its walls and doors.
+- hex.stet has cells, edges and distances.
+- picture.stet reads and draws map files.
 
 ```stet
 import games/hexsight
@@ -189,7 +233,11 @@ test "an archer at a corner" {
 ```
 
 A call fails with a `board.Problem` for a cell that's off the map, a change to the rim, or a door that
-isn't there. A map may have up to 100 million rows or columns, which keeps the arithmetic in 64 bits.
+isn't there. `picture.parse` fails with a `BadMap`, which names the mistake as the command does. A map
+may have up to 100 million rows or columns, which keeps the arithmetic in 64 bits.
+
+Like `fog`'s picture, `known_map` may lack the wall that hides a cell, so a game must work out sight
+on the real map.
 
 ## What it costs
 
@@ -224,7 +272,7 @@ src/geometry.stet, which defines when a line crosses an edge and where the lines
 those definitions match the rules above is only tested, against a separate model that intersects
 segments, on maps of up to 30 by 30 cells.
 
-Proved of sight, cover and shelter:
+These things are proved of sight, cover and shelter:
 
 - They follow the rules above, as src/rules.stet writes them down, on cells that are regular
   hexagons. A view has just the visible cells, each with its cover (hexsight.stet).
@@ -246,7 +294,7 @@ Proved of sight, cover and shelter:
 - A cell sees itself, with no cover. Two neighbors in range see each other with no cover, unless
   there's a wall or a closed door between them, which hides them.
 
-Proved of teams:
+These are proved of teams:
 
 - `contacts` has just the pairs of enemies that see each other, once each and in order, with their
   shelter and distance (skirmish.stet).
@@ -261,7 +309,7 @@ Proved of teams:
   (src/secrecy.stet). For this, give `known_map` and `nearest_enemies` what `seen_by` finds for the
   same team, map and units. Cells kept from an earlier turn can reveal what's hidden now.
 
-Proved of maps, and of failures:
+These are proved of maps, and of failures:
 
 - Changing one edge changes no other, and a change that's refused changes nothing. The rim is always
   a wall (board.stet).
@@ -270,20 +318,20 @@ Proved of maps, and of failures:
   overflow or panic, and refuse only cells or units that are off the map.
 - The command never exits with 0 after a write of its output has failed.
 
-Only tested:
+These are only tested:
 
-- All else that the command does: its drawings, lists, doors, range, messages and exit codes, and
-  the session shown above. So it's only tested that `fog` prints no more than the library lets a
-  team know, and that `--nearest` leaves the picture above its lines as it was.
-- That maps and units files are read as they're written, with any line endings, that any other text
-  is refused, and which line is blamed.
-- That the map's size adds no work to a view with a range. It's proved only that the rectangle of
-  cells to look at is at most 2N + 1 across, for a range of N (src/window.stet).
-- That sealed cells add no time. It's proved only that, with no range, none of the cells that are
-  chosen to be looked at is sealed off from the viewer (src/region.stet).
-- The order of a view, and which `Problem` a refusal names.
-- That another project can add the library and run the example above.
+- The command's drawings, lists, doors, range, messages and exit codes are as described, and the
+  examples above print what they show. `fog` prints no more than the library lets a team know, and
+  `--nearest` leaves the picture above its lines as it was.
+- Maps and units files are read as they're written, with any line endings. Any other text is refused,
+  and the right line is blamed.
+- The map's size adds no work to a view with a range. It's proved only that the rectangle of cells to
+  look at is at most 2N + 1 across, for a range of N (src/window.stet).
+- Sealed cells add no time when there's no range. It's proved only that none of the cells that are
+  then chosen to be looked at is sealed off from the viewer (src/region.stet).
+- A view lists its cells row by row, and a refusal names the right `Problem`.
+- Another project can add the library and run the example above.
 
-Checked at run time: `Board(columns, rows)` panics unless both are from 1 to 100 million. A cell's
-own arithmetic, such as `neighbor`, `distance` or an edge's `flipped`, panics if it overflows, which
-takes a cell far off any map. A negative range, passed to the library, panics too.
+A few things are checked at run time. `Board(columns, rows)` panics unless both are from 1 to 100
+million. A cell's own arithmetic, such as `neighbor`, `distance` or an edge's `flipped`, panics if it
+overflows, which takes a cell far off any map. A negative range, passed to the library, panics too.

@@ -560,9 +560,8 @@ test "a reader that goes away ends the tool with 141" with scenarios {
 }
 
 test "the commands in README.md print what it shows" with scenarios {
-  (_, some(rest)) = readme.utf8_lossy().cut_text("```\n$ ") else panic("it has a session")
-  session = rest.cut_text("```").0
-  runs = session.split_text("$ ").list()
+  text = readme.utf8_lossy()
+  runs = text.split_text("```\n").filter_map(block => block.strip_prefix("$ "))
   expect runs.size == 5
   with_tool(
     () => for run in runs {
