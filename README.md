@@ -133,8 +133,8 @@ ann 1,3: wolf 2,1 2
 bob 6,6: orc 4,5 2
 ```
 
-A cell that holds both a friend and an enemy shows `!`. The picture has no other walls, so it may lack
-the very wall that hides a cell.
+A cell that holds both a friend and an enemy shows `!`. A wall between two unseen cells isn't drawn,
+so the picture may lack the very wall that hides a cell.
 
 With `--nearest`, `fog` prints the same picture, and adds a line for each of the team's units, in
 the file's order. It has the unit's name and cell, and then its nearest enemy's name, cell and
