@@ -50,7 +50,7 @@ fn Layout.has(self, cell: Cell) -> Bool { 0 <= cell.column < @columns and 0 <= c
 
 fn Layout.last_line(self) -> Int { 2 * @rows }
 
-// Reading or drawing a map takes much longer if this and `slot_beside` aren't inlined.
+// Reading or drawing a map takes much longer if this, `slot_beside` and `width` aren't inlined.
 inline fn Layout.slot(self, line: Int, at: Int) -> Slot {
   // A line of edges belongs to the row below it.
   row = line / 2
@@ -71,7 +71,7 @@ inline fn Layout.slot_beside(self, cell: Cell, side: Side) -> Slot {
 }
 
 // A line ends with the rim, which is less than a cell past the end of the top wall.
-fn Layout.width(self, line: Int) -> Int {
+inline fn Layout.width(self, line: Int) -> Int {
   for at in reverse 0..cell_width * (@columns + 1) - 1 {
     if @slot(line, at) is :rim(_) { return at + 1 }
   }

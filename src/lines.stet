@@ -7,6 +7,7 @@ pub data Line { number: Int, text: Str }
 pub fn content_lines(file: Str) -> List<Line> {
   all = file.trim_prefix("\u{FEFF}").lines().flat_map(piece => piece.split_in("\r"))
   var kept = List<Line>()
+  kept.reserve(all.size)
   for index, text in all {
     if not text.is_blank() and not text.starts_with("#") {
       kept.push(Line { number: index + 1, text: text.trim_end() })
