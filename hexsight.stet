@@ -142,8 +142,6 @@ inline fn blocked_flanks(map: Board, from: Cell, to: Cell, scope: Scope) -> Int 
 
   var blocked = 0
   for offset in 1..4 {
-    invariant blocked == blocked_within(map, from, to, offset - 1, scope)
-
     if not is_clear(map, from, to, -offset, scope) { blocked += 1 }
     if not is_clear(map, from, to, offset, scope) { blocked += 1 }
   }

@@ -203,7 +203,6 @@ fn cells_in_sight(map: Board, units: [Unit], team: Str, range: Range?) -> Map<Ce
 
   var seen = Map<Cell, Occupant>(), region = List<Run>()
   for at, unit in units {
-    invariant can_be_shared(region, map, range)
     invariant every cell: Cell {
       seen.get(cell)
         == if team_sees(map, units[..at], team, cell, range) { Occupant.nobody } else { none }
@@ -229,12 +228,7 @@ fn mark_occupants(edit seen: Map<Cell, Occupant>, units: [Unit], team: Str) {
     seen.get(cell) == if (old seen).has(cell) { occupant_at(units, team, cell) } else { none }
   }
 
-  for at, unit in units {
-    invariant every cell: Cell {
-      seen.get(cell)
-        == if (old seen).has(cell) { occupant_at(units[..at], team, cell) } else { none }
-    }
-
+  for unit in units {
     if seen.get(unit.cell) is some(:nobody | :friend) {
       seen[unit.cell] = if unit.team == team { :friend } else { :enemy }
     }

@@ -193,6 +193,7 @@ fn run_at(map: Board, window: Window, cell: Cell) -> Run {
   }
 
   while run.right < end and map.opens_east(Cell(run.right - 1, run.row)) {
+    // The same goes for its east end.
     proof open_edges_join(map, Cell(run.right - 1, run.row), :e)
     run.right += 1
   }

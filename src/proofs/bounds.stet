@@ -55,8 +55,10 @@ pub proof fn stays_in_bounds(d: Vector, x: Int, y: Int) {
   east = if d.x < 0 { -x } else { x }
   south = if d.y < 0 { -y } else { y }
 
-  // A mirror changes no distance along the line or across it.
+  // A mirror changes no distance along the line.
   prove along(mirrored, east, south) == along(d, x, y)
+
+  // Across the line, it can only change the side.
   prove across(mirrored, east, south).abs() == across(d, x, y).abs()
 
   starts_in_bounds(mirrored, east, south)
